@@ -1,0 +1,18 @@
+# Notes
+
+## Open questions about the spec
+- **What is the supported domain?** The spec doesn't say. Here it's 0 < u < 512 and 0 ≤ r/B < 512,
+  which is the largest square of whole cells in which W never underflows a double (it stays above
+  1e-281). A point outside it is refused, since an answer of 0 would have no bounded relative error.
+- **What is the stated relative error?** The spec gives no number. Here it's 1e-12.
+
+## Rules that must always hold
+1. No value is silently wrong: W is within the stated relative error everywhere in the supported
+   domain, and a point outside the domain is refused.
+2. Every cell of the supported domain has exactly one branch.
+3. On both sides of every seam, each of the two branches agrees with the reference within the stated
+   relative error.
+4. Each batch of a sweep lies within one branch, and together the batches cover every observation
+   exactly once, in its original order.
+5. An observation has the same value in any sweep as it has by itself.
+6. When r/B is zero, W is the Theis well function.
