@@ -1,0 +1,3 @@
+# leaky
+
+Evaluates the Hantush leaky well function W(u, r/B). SPEC.md describes it.
