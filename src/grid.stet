@@ -28,6 +28,12 @@ pub fn point(u: F64, r_over_b: F64) -> Point {
   Point { u, r_over_b }
 }
 
+// v = (r/B)^2 / 4u, which mirrors u: W(u, r/B) + W(v, r/B) = 2 K0(r/B). It may be infinite.
+pub inline fn Point.v(self) -> F64 {
+  half = @r_over_b / 2.0
+  half * (half / @u)  // In this order, a tiny r/B isn't lost to underflow.
+}
+
 // The cell's number is the float's binary exponent, so placing a point needs no logarithm and has
 // no rounding.
 pub fn cell_of(x: F64) -> Cell {
