@@ -1,0 +1,19 @@
+import ./accuracy { corners, misses }
+
+fn value(point: Point) -> F64 { values([point])[0] }
+
+test "the rule is exact for every power up to twice its number of nodes" {
+  power = each(0..2 * node_count)
+  total = nodes.sum(node => node.weight * node.position.powi(power))
+  expect total.is_near(1.0 / F64(power + 1), 1e-15)
+}
+
+test "the quadrature is accurate at the corners of its cells" {
+  expect misses(corners(:quadrature), value) == []
+}
+
+test "the quadrature is accurate on both sides of each choice that it makes" {
+  r_over_b = each(2.0, 4.0, 15.999)
+  v = each(r_over_b / 2.0, largest_v) * each(1.0 - 1e-12, 1.0, 1.0 + 1e-12)
+  expect misses([grid.point(r_over_b * r_over_b / (4.0 * v), r_over_b)], value) == []
+}
