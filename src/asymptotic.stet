@@ -1,0 +1,107 @@
+// The asymptotic expansion, for large u or large r/B. With a = (sqrt(u) - sqrt(v))^2 and
+// b = (sqrt(u) + sqrt(v))^2, and for u >= v,
+//
+//     W(u, r/B) = exp(-u - v) * integral from 0 of exp(-w) / sqrt((w + a) (w + b)) dw.
+//
+// The usual expansion, in 1 / (u - v), fails near the line u = v. Here only the factor with b is
+// expanded, and b is at least max(u, 2 r/B), so the expansion holds on that line too. On it, a is 0
+// and this is the usual expansion of K0(r/B). For u < v, the mirror identity gives W.
+import arrays
+import math { pi }
+import ./elementary { exp }
+import ./grid { Point }
+
+// The expansion diverges. Its terms are least about here when b is 32, the least that it's given.
+const terms = 30
+
+// Once v is this far past r/B, the tail is lost in rounding beside 2 K0(r/B). Stopping v there also
+// keeps u + v below 700, as `exp` needs.
+const largest_excess = 64.0
+
+// Evaluates n points side by side. No lane affects another's value.
+pub inline fn values<n>(points: [Point; n]) -> [F64; n] {
+  var v = [0.0; n], root_a = [0.0; n], root_b = [0.0; n], w = [0.0; n]
+  for lane in 0..n {
+    v[lane] = min(points[lane].v(), points[lane].r_over_b + largest_excess)
+    root_a[lane] = (points[lane].u.sqrt() - v[lane].sqrt()).abs()
+    root_b[lane] = points[lane].u.sqrt() + v[lane].sqrt()
+  }
+
+  tails = expansions(root_a, root_b)
+  var mirrored_count = 0
+  for lane in 0..n {
+    w[lane] = exp(-(points[lane].u + v[lane])) * tails[lane]
+    mirrored_count += Int(points[lane].u < v[lane])
+  }
+
+  if mirrored_count == 0 { return w }
+
+  for lane in 0..n { root_b[lane] = (2.0 * points[lane].r_over_b).sqrt() }
+  halves = expansions([0.0; n], root_b)
+  for lane in 0..n {
+    whole = 2.0 * exp(-points[lane].r_over_b) * halves[lane]
+    w[lane] = if points[lane].u < v[lane] { whole - w[lane] } else { w[lane] }
+  }
+
+  w
+}
+
+// The coefficients of the binomial series of 1 / sqrt(1 + x).
+const binomials: [F64; terms] = arrays.filled_by(n => binomial(n))
+
+fn binomial(n: Int) -> F64 {
+  var product = 1.0
+  for k in 0..n { product *= -(F64(k) + 0.5) / F64(k + 1) }
+  product
+}
+
+// The integral above. Its kth term has the moment of exp(-w) (w / b)^k / sqrt(w + a). The moments'
+// recurrence multiplies an error by a / b at each step, and that's never more than 1.
+inline fn expansions<n>(root_a: [F64; n], root_b: [F64; n]) -> [F64; n] {
+  var earlier = scaled_gaussian_tails(root_a)
+  var inverse_b = [0.0; n], ratio = [0.0; n], moment = [0.0; n], total = [0.0; n]
+  for lane in 0..n {
+    inverse_b[lane] = 1.0 / (root_b[lane] * root_b[lane])
+    ratio[lane] = root_a[lane] * root_a[lane] * inverse_b[lane]
+    moment[lane] =
+      earlier[lane].mul_add(0.5, root_a[lane]) * inverse_b[lane] - ratio[lane] * earlier[lane]
+    total[lane] = moment[lane].mul_add(binomials[1], earlier[lane])
+  }
+
+  for k in 1..terms - 1 {
+    for lane in 0..n {
+      carried = F64(k) * (ratio[lane] * inverse_b[lane]) * earlier[lane]
+      factor = inverse_b[lane].mul_add(F64(k) + 0.5, -ratio[lane])
+      earlier[lane] = moment[lane]
+      moment[lane] = moment[lane].mul_add(factor, carried)
+      total[lane] = moment[lane].mul_add(binomials[k + 1], total[lane])
+    }
+  }
+
+  for lane in 0..n { total[lane] /= root_b[lane] }
+  total
+}
+
+const step = 0.5
+const node_count = 12
+const squared_nodes: [F64; node_count] = arrays.filled_by(k => ((F64(k) + 0.5) * step).powi(2))
+const weights = arrays.map(squared_nodes, square => (-square).exp())
+
+// sqrt(pi) exp(x^2) erfc(x), for x >= 0, by Matta and Reichel's midpoint rule. The second term
+// corrects for the integrand's poles, and is below 1e-16 from pi / step on.
+inline fn scaled_gaussian_tails<n>(x: [F64; n]) -> [F64; n] {
+  var total = [0.0; n]
+  for k in 0..node_count {
+    for lane in 0..n {
+      total[lane] += weights[k] / x[lane].mul_add(x[lane], squared_nodes[k])
+    }
+  }
+
+  for lane in 0..n {
+    near = min(x[lane], pi / step)
+    poles = exp(near * near) / (1.0 + exp(2.0 * pi / step * near))
+    total[lane] = 2.0 * pi.sqrt() * (step / pi * x[lane] * total[lane] + poles)
+  }
+
+  total
+}

@@ -1,0 +1,19 @@
+import ./accuracy { corners, misses }
+
+fn value(point: Point) -> F64 { values([point])[0] }
+
+test "the scaled tail agrees with the library's erfc" {
+  x = F64(each(0..=92)) / 4.0  // Quarters have exact squares.
+  expected = pi.sqrt() * (x * x).exp() * x.erfc()
+  expect (scaled_gaussian_tails([x])[0] / expected).is_near(1.0, 2e-15)
+}
+
+test "the expansion is accurate at the corners of its cells" {
+  expect misses(corners(:asymptotic), value) == []
+}
+
+test "the expansion is accurate on both sides of each choice that it makes" {
+  r_over_b = each(16.0, 100.0, 511.999)
+  v = each(r_over_b / 2.0, r_over_b + largest_excess) * each(1.0 - 1e-12, 1.0, 1.0 + 1e-12)
+  expect misses([grid.point(r_over_b * r_over_b / (4.0 * v), r_over_b)], value) == []
+}
