@@ -12,9 +12,13 @@ pub const axis_end = 512.0
 // The arguments of W(u, r/B), inside the supported domain.
 pub data Point { u: F64, r_over_b: F64 } where 0.0 < u < axis_end, 0.0 <= r_over_b < axis_end
 
-pub table OutsideDomain | message: Str {
+pub table OutsideDomain | message: LogLine {
   u                     | "u must be above 0 and below 512"
   r_over_b              | "r/B must be at least 0 and below 512"
+}
+
+pub OutsideDomain is Shown {
+  fn text(self) -> LogLine { @message }
 }
 
 pub fn point(u: F64, r_over_b: F64) -> Point {

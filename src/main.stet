@@ -2,17 +2,21 @@
 import cli
 import io
 import ./branch_map
+import ./grid
+import ./well
 
 // Evaluates the Hantush leaky well function W(u, r/B).
 data Options { command: Command }
 
 type Command =
-  | map  // print the branch of each cell
+  | at(u: F64, r_over_b: F64)  // print W at one point
+  | map                        // print the branch of each cell
 
 Options is cli.Cli { command as "COMMAND" }
 
 fn run(command: Command) {
   match command {
+    :at(u, r_over_b) => io.write_stdout("{well.value(grid.point(u, r_over_b))}\n")
     :map => io.write_stdout(branch_map.text())
   }
 }
