@@ -2,21 +2,52 @@
 import cli
 import io
 import ./branch_map
-import ./grid
+import ./grid { Point }
+import ./observations
+import ./sweep
 import ./well
 
 // Evaluates the Hantush leaky well function W(u, r/B).
 data Options { command: Command }
 
 type Command =
-  | at(u: F64, r_over_b: F64)  // print W at one point
-  | map                        // print the branch of each cell
+  | at(u: F64, r_over_b: F64)       // print W at one point
+  | sweep(file: cli.FileOrDash?)    // print W for each line "u r/B" of a file, or standard input
+  | batches(file: cli.FileOrDash?)  // print the batches that such a sweep is split into
+  | map                             // print the branch of each cell
 
 Options is cli.Cli { command as "COMMAND" }
+
+// The whole sweep is read before anything is printed, so a bad line can't leave half a curve.
+fn read_sweep(file: cli.FileOrDash?) -> List<Point> {
+  var points = List<Point>(), line_number = 0
+  io.reader_or_stdin(file?.path()).each_line(line => {
+    line_number += 1
+    if observations.parse_line(line, line_number) is some(point) { points.push(point) }
+  })
+
+  points
+}
+
+fn print_values(points: [Point]) {
+  values = sweep.values(points)
+  io.with_stdout(add => {
+    for at, point in points { add("{point.u} {point.r_over_b} {values[at]}\n") }
+  })
+}
+
+// Observations are numbered from 1 here, and a batch's last one is included.
+fn print_batches(points: [Point]) {
+  io.with_stdout(add => {
+    for batch in sweep.split(points) { add("{batch.start + 1} {batch.end} {batch.branch.name}\n") }
+  })
+}
 
 fn run(command: Command) {
   match command {
     :at(u, r_over_b) => io.write_stdout("{well.value(grid.point(u, r_over_b))}\n")
+    :sweep(file) => print_values(read_sweep(file))
+    :batches(file) => print_batches(read_sweep(file))
     :map => io.write_stdout(branch_map.text())
   }
 }

@@ -1,5 +1,5 @@
 // These tests run the real main on a simulated machine.
-import server/scenarios { CommandResult, run_command }
+import server/scenarios { CommandResult, run_command, write_file }
 
 fn with_tool(scene: fn()) { scenarios.run(main, autostart: false, scene) }
 
@@ -31,5 +31,38 @@ test "at refuses a point outside the domain" with scenarios {
     expect run_command("at 512 1") == refusal("u must be above 0 and below 512")
     expect run_command("at 1 -1") == refusal("r/B must be at least 0 and below 512")
     expect run_command("at nan 1").exit_code == 2
+  })
+}
+
+const pumping_test = "# u r/B\n40 0.1\n4 0.1\n\n0.4 0.1\n0.04 0.1\n"
+
+test "sweep prints each observation with the value that at gives" with scenarios {
+  with_tool(() => {
+    var expected = ""
+    for point in ["40 0.1", "4 0.1", "0.4 0.1", "0.04 0.1"] {
+      expected.add("{point} {run_command("at {point}").stdout}")
+    }
+
+    write_file("in", pumping_test)
+    expect run_command("sweep in") == CommandResult { stdout: expected }
+    expect run_command("sweep", input: pumping_test) == CommandResult { stdout: expected }
+    expect run_command("sweep -", input: "") == CommandResult {}
+  })
+}
+
+test "batches prints the first and last observation of each" with scenarios {
+  with_tool(() => {
+    expect run_command("batches", input: pumping_test)
+      == CommandResult { stdout: "1 1 asymptotic\n2 2 quadrature\n3 4 series\n" }
+  })
+}
+
+test "a bad sweep prints no values, and names its line" with scenarios {
+  with_tool(() => {
+    expect run_command("sweep", input: "1 1\n\n1\n")
+      == refusal("line 3: expected two numbers, u and r/B")
+    expect run_command("sweep", input: "1 1\n1 512\n")
+      == refusal("line 2: r/B must be at least 0 and below 512")
+    expect run_command("sweep x") == refusal("\"x\": no such file or folder")
   })
 }

@@ -1,0 +1,26 @@
+// Reads a sweep from text: a line for each observation, with u and then r/B.
+import ./grid { Point }
+
+pub data BadLine { number: Int, reason: Reason }
+pub type Reason = not_two_numbers | outside(grid.OutsideDomain)
+
+pub BadLine is Shown {
+  fn text(self) -> LogLine {
+    match @reason {
+      :not_two_numbers => "line {@number}: expected two numbers, u and r/B"
+      :outside(problem) => "line {@number}: {problem}"
+    }
+  }
+}
+
+// Returns none for a line that's blank or a comment. Spaces, tabs or a comma part the numbers.
+pub fn parse_line(line: [u8], number: Int) -> Point? {
+  content = line.cut('#').0.trim()
+  if content.is_empty() { return none }
+
+  fields = if content.has(',') { content.split(',').list() } else { content.words().list() }
+  [some(u), some(r_over_b)] = fields.map(field => field.trim().to_float())[..]
+    else fail BadLine { number, reason: :not_two_numbers }
+
+  grid.point(u, r_over_b) catch problem { fail BadLine { number, reason: :outside(problem) } }
+}

@@ -1,0 +1,20 @@
+#!/bin/sh
+# Runs a million observations through the built program, whose vector code the other tests only run
+# a lane at a time.
+set -eu
+
+awk 'BEGIN {
+  for (well = 0; well < 1000; well++)
+    for (i = 0; i < 1000; i++)
+      printf "%.6e %.6e\n", 500 * exp(-i / 45), well == 0 ? 0 : 500 * exp(-(well - 1) / 60)
+}' > in
+"$PROGRAM" sweep in > out
+[ "$(wc -l < out)" -eq 1000000 ]
+
+# Reversed, each observation has other neighbors and another lane, but has to keep its value.
+tac in | "$PROGRAM" sweep | tac | cmp - out
+
+# The vector code has to give the same digits as a single call does.
+awk 'NR % 2003 == 1' out | while read -r u r_over_b value; do
+  [ "$("$PROGRAM" at "$u" "$r_over_b")" = "$value" ] || { echo "$u $r_over_b differs"; exit 1; }
+done
