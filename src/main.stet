@@ -4,6 +4,8 @@ import io
 import ./branch_map
 import ./grid { Point }
 import ./observations
+import ./seam_report
+import ./seams
 import ./sweep
 import ./well
 
@@ -15,6 +17,7 @@ type Command =
   | sweep(file: cli.FileOrDash?)    // print W for each line "u r/B" of a file, or standard input
   | batches(file: cli.FileOrDash?)  // print the batches that such a sweep is split into
   | map                             // print the branch of each cell
+  | seams                           // print the worst error along each seam
 
 Options is cli.Cli { command as "COMMAND" }
 
@@ -43,18 +46,26 @@ fn print_batches(points: [Point]) {
   })
 }
 
-fn run(command: Command) {
+// Returns the exit code, which is 1 if an error is above the stated one.
+fn print_seams() -> u8 {
+  findings = seams.find().flat_map(seam => seams.measure(seam, well.value_by))
+  io.write_stdout(seam_report.text(findings))
+  if seam_report.is_within_tolerance(findings) { 0 } else { 1 }
+}
+
+fn run(command: Command) -> u8 {
   match command {
     :at(u, r_over_b) => io.write_stdout("{well.value(grid.point(u, r_over_b))}\n")
     :sweep(file) => print_values(read_sweep(file))
     :batches(file) => print_batches(read_sweep(file))
     :map => io.write_stdout(branch_map.text())
+    :seams => return print_seams()
   }
+
+  0
 }
 
 fn main() -> u8 {
   options = cli.read<Options>("leaky") catch e { return cli.report(e) }
   run(options.command) catch e { return io.report(2, "leaky: {e}") }
-
-  0
 }

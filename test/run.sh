@@ -21,5 +21,9 @@ expect_text() {
 expect_exit 0 "$PROGRAM" map
 expect_text out '. series   o quadrature   # asymptotic'
 
+expect_exit 0 "$PROGRAM" seams
+expect_text out 'All are within the stated relative error of 1e-12.'
+[ "$(grep -cE ' (below|above) ' out)" -eq 16 ]
+
 expect_exit 0 "$PROGRAM" --help
 expect_text out usage
