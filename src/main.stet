@@ -1,7 +1,9 @@
 // The command line of `leaky`.
 import cli
 import io
+import ./benchmark
 import ./branch_map
+import ./drawdown
 import ./grid { Point }
 import ./observations
 import ./seam_report
@@ -10,7 +12,7 @@ import ./sweep
 import ./well
 
 // Evaluates the Hantush leaky well function W(u, r/B).
-data Options { command: Command }
+data Options { command: Command? }
 
 type Command =
   | at(u: F64, r_over_b: F64)       // print W at one point
@@ -18,6 +20,8 @@ type Command =
   | batches(file: cli.FileOrDash?)  // print the batches that such a sweep is split into
   | map                             // print the branch of each cell
   | seams                           // print the worst error along each seam
+  | time                            // print the time per call on realistic sweeps
+  | report                          // print the map, the seams and the times, as with no command
 
 Options is cli.Cli { command as "COMMAND" }
 
@@ -53,6 +57,19 @@ fn print_seams() -> u8 {
   if seam_report.is_within_tolerance(findings) { 0 } else { 1 }
 }
 
+fn print_times() {
+  sweeps = drawdown.sweeps()
+  io.write_stdout(benchmark.text(sweeps.size, benchmark.measure(sweeps)))
+}
+
+fn print_report() -> u8 {
+  io.write_stdout(branch_map.text() + "\n")
+  exit_code = print_seams()
+  io.write_stdout("\n")
+  print_times()
+  exit_code
+}
+
 fn run(command: Command) -> u8 {
   match command {
     :at(u, r_over_b) => io.write_stdout("{well.value(grid.point(u, r_over_b))}\n")
@@ -60,6 +77,8 @@ fn run(command: Command) -> u8 {
     :batches(file) => print_batches(read_sweep(file))
     :map => io.write_stdout(branch_map.text())
     :seams => return print_seams()
+    :time => print_times()
+    :report => return print_report()
   }
 
   0
@@ -67,5 +86,5 @@ fn run(command: Command) -> u8 {
 
 fn main() -> u8 {
   options = cli.read<Options>("leaky") catch e { return cli.report(e) }
-  run(options.command) catch e { return io.report(2, "leaky: {e}") }
+  run(options.command else :report) catch e { return io.report(2, "leaky: {e}") }
 }

@@ -25,5 +25,15 @@ expect_exit 0 "$PROGRAM" seams
 expect_text out 'All are within the stated relative error of 1e-12.'
 [ "$(grep -cE ' (below|above) ' out)" -eq 16 ]
 
+expect_exit 0 "$PROGRAM" time
+for name in series quadrature asymptotic combined; do
+  grep -qE "^$name +[0-9]+( +[1-9][0-9]*\.[0-9] ns){2}$" out || { cat out; exit 1; }
+done
+
+expect_exit 0 "$PROGRAM"
+expect_text out 'Branch map'
+expect_text out 'Relative error along each seam'
+expect_text out 'Median time per call'
+
 expect_exit 0 "$PROGRAM" --help
 expect_text out usage
