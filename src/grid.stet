@@ -42,6 +42,10 @@ pub inline fn Point.v(self) -> F64 {
 // no rounding.
 pub fn cell_of(x: F64) -> Cell {
   require 0.0 <= x < axis_end
+  claim never panics
+  claim (result < 1) == (x < 2.0)
+  claim (result < 4) == (x < 16.0)
+  claim (result < 5) == (x < 32.0)
 
   exponent = Int((x.bits() >> 52) & 0x7ff) - 1023
   max(exponent, first_cell)
@@ -82,4 +86,11 @@ pub fn choose_branch(u: Cell, r_over_b: Cell) -> Branch {
   }
 }
 
-pub fn Point.branch(self) -> Branch { choose_branch(cell_of(@u), cell_of(@r_over_b)) }
+pub fn Point.branch(self) -> Branch {
+  // No point goes to the series where it cancels, or to the expansion where it diverges too soon.
+  claim (result == :series) == (@u < 2.0 and @r_over_b < 2.0)
+  claim (result == :asymptotic) == (@u >= 32.0 or @r_over_b >= 16.0)
+  claim never panics
+
+  choose_branch(cell_of(@u), cell_of(@r_over_b))
+}

@@ -27,6 +27,7 @@ pub fn split(points: [Point]) -> List<Batch> {
 
   // A batch only ends where the branch changes.
   claim every i in 1..result.size { result[i - 1].branch != result[i].branch }
+  claim terminates
 
   var batches = List<Batch>(), start = 0
   while start < points.size {
@@ -42,6 +43,8 @@ pub fn split(points: [Point]) -> List<Batch> {
 
 // W at each point, in order. Each value is exactly what `well.value` gives.
 pub fn values(points: [Point]) -> List<F64> {
+  claim result.size == points.size
+
   var out = List.filled(points.size, 0.0)
   for Batch { branch, start, end } in split(points) {
     if end - start == 1 {
