@@ -6,9 +6,8 @@
 // The usual expansion, in 1 / (u - v), fails near the line u = v. Here only the factor with b is
 // expanded, and b is at least max(u, 2 r/B), so the expansion holds on that line too. On it, a is 0
 // and this is the usual expansion of K0(r/B). For u < v, the mirror identity gives W.
-import arrays
 import math { pi }
-import ./elementary { exp }
+import ./elementary { exp, tabulate }
 import ./grid { Point }
 
 // The expansion diverges. Its terms are least about here when b is 32, the least that it's given.
@@ -47,7 +46,7 @@ pub inline fn values<n>(points: [Point; n]) -> [F64; n] {
 }
 
 // The coefficients of the binomial series of 1 / sqrt(1 + x).
-const binomials: [F64; terms] = arrays.filled_by(n => binomial(n))
+const binomials: [F64; terms] = tabulate(n => binomial(n))
 
 fn binomial(n: Int) -> F64 {
   var product = 1.0
@@ -84,8 +83,8 @@ inline fn expansions<n>(root_a: [F64; n], root_b: [F64; n]) -> [F64; n] {
 
 const step = 0.5
 const node_count = 12
-const squared_nodes: [F64; node_count] = arrays.filled_by(k => ((F64(k) + 0.5) * step).powi(2))
-const weights = arrays.map(squared_nodes, square => (-square).exp())
+const squared_nodes: [F64; node_count] = tabulate(k => ((F64(k) + 0.5) * step).powi(2))
+const weights: [F64; node_count] = tabulate(k => (-squared_nodes[k]).exp())
 
 // sqrt(pi) exp(x^2) erfc(x), for x >= 0, by Matta and Reichel's midpoint rule. The second term
 // corrects for the integrand's poles, and is below 1e-16 from pi / step on.

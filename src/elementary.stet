@@ -1,7 +1,5 @@
 // Elementary functions with no table and no jump, so that a loop which calls them is vectorized.
 
-import arrays
-
 // The sum of coefficients[k] x^k. The even and odd terms are summed side by side, which halves the
 // chain of operations that wait for each other.
 pub inline fn polynomial<n>(coefficients: [F64; n], x: F64) -> F64 {
@@ -15,6 +13,13 @@ pub inline fn polynomial<n>(coefficients: [F64; n], x: F64) -> F64 {
   }
 
   odd.mul_add(x, even)
+}
+
+// Fills a table of coefficients.
+pub fn tabulate<T: Plain, n>(entry: fn(Int) -> T) -> [T; n] {
+  var entries = [entry(0); n]
+  for k in 1..n { entries[k] = entry(k) }
+  entries
 }
 
 pub fn factorial(n: Int) -> F64 {
@@ -31,7 +36,7 @@ const exponent_bias = 1023
 // Adding this rounds a small number to an integer, which then stands in the sum's low bits.
 const two_to_52 = 4503599627370496.0
 
-const exp_coefficients: [F64; 14] = arrays.filled_by(k => 1.0 / factorial(k))
+const exp_coefficients: [F64; 14] = tabulate(k => 1.0 / factorial(k))
 
 // For x from -700 to 700.
 pub inline fn exp(x: F64) -> F64 {
@@ -42,7 +47,7 @@ pub inline fn exp(x: F64) -> F64 {
 }
 
 // The series of ln((1 + z) / (1 - z)) / z, in powers of z^2.
-const ln_coefficients: [F64; 10] = arrays.filled_by(k => 2.0 / F64(2 * k + 1))
+const ln_coefficients: [F64; 10] = tabulate(k => 2.0 / F64(2 * k + 1))
 const root_half = F64(0.5).sqrt()
 
 // For x above 0 and below 1e290, even if it's subnormal.

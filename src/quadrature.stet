@@ -6,9 +6,8 @@
 //     W(u, r/B) = 2 exp(-r/B) * integral from sqrt(u) - sqrt(v) of exp(-s^2) / sqrt(s^2 + 2 r/B) ds
 //
 // If the lower limit is negative, W is the integral over the whole line, 2 K0(r/B), less a tail.
-import arrays
 import math { pi }
-import ./elementary { exp }
+import ./elementary { exp, tabulate }
 import ./grid { Point }
 
 // The integral is cut off where the Gaussian has fallen to exp(-cutoff) of its first value.
@@ -67,7 +66,7 @@ inline fn scaled_integrals<n>(start: [F64; n], r_over_b: [F64; n]) -> [F64; n] {
 data Node { position: F64, weight: F64 }
 
 const node_count = 20
-const nodes: [Node; node_count] = arrays.filled_by(k => find_node(k))
+const nodes: [Node; node_count] = tabulate(k => find_node(k))
 
 // Finds the kth root of the Legendre polynomial by Newton's method, from Tricomi's estimate.
 fn find_node(k: Int) -> Node {

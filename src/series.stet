@@ -4,8 +4,7 @@
 //
 // That's only quick while v is small. Otherwise it's summed with u and v exchanged, which gives
 // W(v, r/B), and the mirror identity W(u, r/B) = 2 K0(r/B) - W(v, r/B) does the rest.
-import arrays
-import ./elementary { exp, factorial, ln, polynomial }
+import ./elementary { exp, factorial, ln, polynomial, tabulate }
 import ./grid { Point }
 
 const euler_gamma = 0.5772156649015329
@@ -43,7 +42,7 @@ inline fn sum(start: F64, ratio: F64) -> F64 {
 const power_series_end = 4.0
 
 // The power series of (E1(x) + ln x + gamma) / x, in powers of -x.
-const e1_coefficients: [F64; 30] = arrays.filled_by(k => 1.0 / (F64(k + 1) * factorial(k + 1)))
+const e1_coefficients: [F64; 30] = tabulate(k => 1.0 / (F64(k + 1) * factorial(k + 1)))
 
 const fraction_size = 20
 type Polynomial = [F64; fraction_size]
@@ -58,7 +57,7 @@ fn convergent(zeroth: F64, constant: F64, slope: F64) -> Polynomial {
   var earlier = [0.0; fraction_size], current = [0.0; fraction_size]
   (earlier[0], current[0], current[1]) = (zeroth, constant, slope)
   for n in 1..fraction_size - 1 {
-    next: Polynomial = arrays.filled_by(k => {
+    next: Polynomial = tabulate(k => {
       times_x = if k > 0 { current[k - 1] } else { 0.0 }
       times_x + F64(2 * n + 1) * current[k] - F64(n * n) * earlier[k]
     })
@@ -80,8 +79,8 @@ inline fn exponential_integral(x: F64, decay: F64) -> F64 {
 }
 
 // The two power series in K0, in powers of (r/B)^2 / 4.
-const i0_coefficients: [F64; 12] = arrays.filled_by(k => 1.0 / factorial(k).powi(2))
-const k0_coefficients: [F64; 12] = arrays.filled_by(k => digamma(k + 1) * i0_coefficients[k])
+const i0_coefficients: [F64; 12] = tabulate(k => 1.0 / factorial(k).powi(2))
+const k0_coefficients: [F64; 12] = tabulate(k => digamma(k + 1) * i0_coefficients[k])
 
 fn digamma(n: Int) -> F64 {
   var total = -euler_gamma
