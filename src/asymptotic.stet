@@ -19,7 +19,7 @@ const largest_excess = 64.0
 
 // Evaluates n points side by side. No lane affects another's value.
 pub inline fn values<n>(points: [Point; n]) -> [F64; n] {
-  var v = [0.0; n], root_a = [0.0; n], root_b = [0.0; n], w = [0.0; n]
+  var v = [0.0; n], root_a = [0.0; n], root_b = [0.0; n], out = [0.0; n]
   for lane in 0..n {
     v[lane] = min(points[lane].v(), points[lane].r_over_b + largest_excess)
     root_a[lane] = (points[lane].u.sqrt() - v[lane].sqrt()).abs()
@@ -29,20 +29,20 @@ pub inline fn values<n>(points: [Point; n]) -> [F64; n] {
   tails = expansions(root_a, root_b)
   var mirrored_count = 0
   for lane in 0..n {
-    w[lane] = exp(-(points[lane].u + v[lane])) * tails[lane]
+    out[lane] = exp(-(points[lane].u + v[lane])) * tails[lane]
     mirrored_count += Int(points[lane].u < v[lane])
   }
 
-  if mirrored_count == 0 { return w }
+  if mirrored_count == 0 { return out }
 
   for lane in 0..n { root_b[lane] = (2.0 * points[lane].r_over_b).sqrt() }
   halves = expansions([0.0; n], root_b)
   for lane in 0..n {
     whole = 2.0 * exp(-points[lane].r_over_b) * halves[lane]
-    w[lane] = if points[lane].u < v[lane] { whole - w[lane] } else { w[lane] }
+    out[lane] = if points[lane].u < v[lane] { whole - out[lane] } else { out[lane] }
   }
 
-  w
+  out
 }
 
 // The coefficients of the binomial series of 1 / sqrt(1 + x).

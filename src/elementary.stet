@@ -1,4 +1,4 @@
-// Elementary functions with no table and no jump, so that a loop which calls them is vectorized.
+// Elementary functions with no lookup and no jump, so that a loop which calls them is vectorized.
 
 // The sum of coefficients[k] x^k. The even and odd terms are summed side by side, which halves the
 // chain of operations that wait for each other.

@@ -18,7 +18,7 @@ const largest_v = 80.0
 
 // Evaluates n points side by side. No lane affects another's value.
 pub inline fn values<n>(points: [Point; n]) -> [F64; n] {
-  var v = [0.0; n], start = [0.0; n], r_over_b = [0.0; n], w = [0.0; n]
+  var v = [0.0; n], start = [0.0; n], r_over_b = [0.0; n], out = [0.0; n]
   for lane in 0..n {
     r_over_b[lane] = points[lane].r_over_b
     v[lane] = min(points[lane].v(), largest_v)
@@ -28,19 +28,19 @@ pub inline fn values<n>(points: [Point; n]) -> [F64; n] {
   tails = scaled_integrals(start, r_over_b)
   var mirrored_count = 0
   for lane in 0..n {
-    w[lane] = 2.0 * exp(-(points[lane].u + v[lane])) * tails[lane]
+    out[lane] = 2.0 * exp(-(points[lane].u + v[lane])) * tails[lane]
     mirrored_count += Int(points[lane].u < v[lane])
   }
 
-  if mirrored_count == 0 { return w }
+  if mirrored_count == 0 { return out }
 
   halves = scaled_integrals([0.0; n], r_over_b)
   for lane in 0..n {
     whole = 4.0 * exp(-r_over_b[lane]) * halves[lane]
-    w[lane] = if points[lane].u < v[lane] { whole - w[lane] } else { w[lane] }
+    out[lane] = if points[lane].u < v[lane] { whole - out[lane] } else { out[lane] }
   }
 
-  w
+  out
 }
 
 // The integral from `start` of exp(start^2 - s^2) / sqrt(s^2 + 2 r/B) ds.

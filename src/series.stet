@@ -9,7 +9,7 @@ import ./grid { Point }
 
 const euler_gamma = 0.5772156649015329
 
-// The ratio is at most 1, so the first term that's left out is below 1e-15.
+// The ratio is at most 1, so the first term that's left out is 3e-15 at most.
 const terms = 16
 
 // W(v, r/B) is below 1e-29 from here on, and is lost in rounding beside 2 K0(r/B).
