@@ -8,6 +8,12 @@ test "W is accurate inside any cell" (u: Cell, r_over_b: Cell, across: u16, up: 
   expect misses([grid.point(inside(u, across), inside(r_over_b, up))], value) == []
 }
 
+test "W is accurate on a fine grid over the cells where the branches meet" {
+  set_time_limit(120s)
+  axis = List.filled_by(48, k => (F64(k) / 4.0 - 2.9).exp2())
+  expect misses(axis.flat_map(u => axis.map(r_over_b => grid.point(u, r_over_b))), value) == []
+}
+
 test "W is accurate for any pair of floats that's accepted" (u: F64, r_over_b: F64) {
   point = grid.point(u.abs(), r_over_b.abs()) catch _ { return }
   expect misses([point], value) == []
