@@ -16,3 +16,10 @@
    exactly once, in its original order.
 5. An observation has the same value in any sweep as it has by itself.
 6. When r/B is zero, W is the Theis well function.
+
+## Other rules
+- A batch is as long as it can be: it only ends where the branch changes. A sweep is never sorted,
+  so one that returns to a branch starts a new batch.
+- A point on a seam belongs to the cell above it.
+- A sweep with a bad line prints no values, and the message names the first such line.
+- A number that's too small for a double is read as 0.
