@@ -5,6 +5,7 @@ import ./benchmark
 import ./branch_map
 import ./drawdown
 import ./grid { Point }
+import ./listing
 import ./observations
 import ./seam_report
 import ./seams
@@ -37,9 +38,8 @@ fn read_sweep(file: cli.FileOrDash?) -> List<Point> {
 }
 
 fn print_values(points: [Point]) {
-  values = sweep.values(points)
   io.with_stdout(add => {
-    for at, point in points { add("{point.u} {point.r_over_b} {values[at]}\n") }
+    for piece in points.chunks(4096) { add(listing.text(piece, sweep.values(piece))) }
   })
 }
 

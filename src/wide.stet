@@ -1,5 +1,5 @@
 // Double-double arithmetic: a number is the unrounded sum of two F64s, which gives about 31 digits.
-// Only the reference uses it.
+// The reference is computed in it, and so are the powers of ten.
 
 // `high` is the number rounded to an F64, and `low` is what that rounding left out.
 pub data Wide { high: F64, low: F64 = 0.0 }

@@ -18,3 +18,14 @@ tac in | "$PROGRAM" sweep | tac | cmp - out
 awk 'NR % 2003 == 1' out | while read -r u r_over_b value; do
   [ "$("$PROGRAM" at "$u" "$r_over_b")" = "$value" ] || { echo "$u $r_over_b differs"; exit 1; }
 done
+
+# A reader that leaves early ends the program quietly, and lost output is an error.
+{ code=0; "$PROGRAM" sweep in 2> err || code=$?; echo "$code" > code; } | head -n 1 > /dev/null
+[ "$(cat code)" -eq 141 ]
+[ ! -s err ]
+if [ -w /dev/full ]; then
+  code=0
+  "$PROGRAM" sweep in > /dev/full 2> err || code=$?
+  [ "$code" -eq 2 ]
+  [ "$(cat err)" = 'leaky: "standard output": the disk is full' ]
+fi

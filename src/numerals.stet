@@ -1,0 +1,162 @@
+// Spells many floats at once, in vector registers, exactly as "{x}" spells each of them.
+//
+// A number is scaled by the power of ten that puts its neighboring floats from 1 to 10 away. Every
+// decimal within half of that gap reads back as the number, and at most one of those is a multiple
+// of 10. If there is one it's the shortest, and otherwise the nearest integer is. The scaling isn't
+// exact, so a close call is left to the library, and so is a number that's very small or large.
+import masks
+import ./elementary { tabulate }
+import ./powers
+import ./wide { Wide }
+
+pub const capacity = 64
+pub type Slot = Int where 0 <= it < capacity
+
+// The longest numerals are like -0.0000012345678901234567.
+pub const longest = 25
+pub type Length = Int where 0 <= it <= longest
+
+// `write` may change this many bytes.
+pub const room = 32
+
+// To use it, set `numbers`, call `spell`, and then `write` each one. A scaled number has 17 digits:
+// a leading one, which may be 0, and 16 more.
+pub type Numerals {
+  pub numbers: [F64; capacity] = [0.0; capacity],
+  bits: [u64; capacity] = [0; capacity],
+  scales: [Wide; capacity] = [Wide(0.0); capacity],
+  leads: [u64; capacity] = [0; capacity],  // In ASCII, or 0 for a close call
+  eights: [u32; 2 * capacity] = [0; 2 * capacity],  // The other digits, as two numbers
+  digits: [u8; 16 * capacity + 64] = [0; 16 * capacity + 64],  // The same in ASCII, with padding
+  exponents: [Int; capacity] = [0; capacity],  // The power of ten that the lead stands for
+}
+
+pub fn Numerals.new() -> Numerals { Numerals {} }
+
+// The biased binary exponents of the numbers from about 1e-289 to 500,000.
+const least_biased = 64
+const greatest_biased = 1041
+
+// The power of ten that scales a number with this biased exponent. The fraction is log10(2).
+inline fn places(biased: Int) -> Int { 324 - ((biased * 78913 + 103_181) >> 18) }
+
+// A number with any other exponent is scaled to 0, which makes it a close call.
+const scales: [Wide; 4096] = tabulate(biased => {
+  if least_biased <= biased <= greatest_biased { powers.of_ten(places(biased)) } else { Wide(0.0) }
+})
+
+// The scaled number is good to 1e-8.
+const margin = 1e-6
+
+// Adding this rounds a number below 2^51 to an integer, which then stands in the sum's low bits.
+const rounder = 6755399441055744.0
+
+const lanes = 16
+
+pub simd fn Numerals.spell(edit self) {
+  for at in 0..capacity { @bits[at] = @numbers[at].bits() }
+  for at in 0..capacity { @scales[at] = scales[Int(@bits[at] >> 52)] }
+  for row in 0..capacity / lanes { @round(row * lanes) }
+  for row in 0..capacity / 8 { @spread(row * 8) }
+}
+
+// Finds the shortest digits of a row of numbers.
+inline fn Numerals.round(edit self, start: Int) {
+  require 0 <= start <= capacity - lanes
+
+  for lane in 0..lanes {
+    at = start + lane
+    (x, bits, scale) = (@numbers[at], @bits[at], @scales[at])
+    product = x * scale.high
+    remainder = x.mul_add(scale.low, x.mul_add(scale.high, -product))
+    top = product.mul_add(1e-8, rounder)
+    rest = (top - rounder).mul_add(-1e8, product) + remainder
+    tens = rest.mul_add(0.1, rounder) - rounder
+    unit = rest + rounder
+    power_of_two = F64.from_bits(bits & (0x7ff << 52))
+    slack =
+      (power_of_two * scale.high).mul_add(F64.epsilon() / 2.0, -tens.mul_add(-10.0, rest).abs())
+    chosen = if slack > 0.0 { tens.mul_add(10.0, rounder) } else { unit }
+    nine = (if chosen < rounder { top - 1.0 } else { top }).bits()
+    last = (if chosen < rounder { chosen + 1e8 } else { chosen }).bits()
+    lead = ((nine & 0xffff_ffff) * 1_441_151_881) >> 57
+    @eights[2 * at] = u32.wrap(nine -% lead * 100_000_000)
+    @eights[2 * at + 1] = u32.wrap(last)
+
+    // The gap below a power of two is only half as wide.
+    is_sure = (slack.abs() > margin)
+      & ((rest - (unit - rounder)).abs() < 0.5 - margin)
+      & (x != power_of_two)
+    @leads[at] = if is_sure { lead | '0' } else { 0 }
+    @exponents[at] = 16 - places(Int(bits >> 52))
+  }
+}
+
+// Spreads eight numbers' digits out, one to a byte.
+inline fn Numerals.spread(edit self, start: Int) {
+  require 0 <= start <= capacity - 8
+
+  var fours = [u16(0); 32], twos = [u16(0); 64]
+  for at in 0..16 {
+    eight = @eights[2 * start + at]
+    upper = u32.wrap((u64(eight) * 3_518_437_209) >> 45)
+    fours[2 * at] = u16.wrap(upper)
+    fours[2 * at + 1] = u16.wrap(eight) -% u16.wrap(upper) *% 10_000
+  }
+
+  for at in 0..32 {
+    upper = u16((u32(fours[at]) * 5243) >> 16) >> 3
+    twos[2 * at] = upper
+    twos[2 * at + 1] = fours[at] -% upper *% 100
+  }
+
+  var pairs = [u16(0); 64]
+  for at in 0..64 {
+    upper = u16((u32(twos[at]) * 6554) >> 16)
+    pairs[at] = ((twos[at] <<% 8) -% upper *% 2559) | 0x3030
+  }
+
+  for at in 0..64 { @digits.store_le16(16 * start + 2 * at, pairs[at]) }
+}
+
+// Writes a numeral at the start of `out`, and returns its size. What follows it is left untidy.
+pub inline fn Numerals.write(self, slot: Slot, edit out: [u8]) -> Length {
+  require out.size == room
+
+  lead = u8.wrap(@leads[slot])
+  if lead == 0 { return write_by_library(@numbers[slot], edit out) }
+
+  skipped = Int(lead == '0')
+  digits = @digits[16 * slot..][..17]
+  first = if lead == '0' { digits[0] } else { lead }
+  others = digits[skipped..][..16]
+  count = masks.bitmask_x16(k => digits[k] != '0').bit_width() - skipped
+  exponent = @exponents[slot] - skipped
+  if -6 <= exponent < 0 {
+    out.store_le64(0, "0.000000".bytes.load_le64(0))
+    out[1 - exponent] = first
+    out[2 - exponent..][..16].copy_from(others)
+    return 2 - exponent + count
+  }
+
+  (out[0], out[1]) = (first, '.')
+  out[2..18].copy_from(others)
+  if exponent >= 0 {
+    for k in 1..=exponent { (out[k], out[k + 1]) = (others[k - 1], '.') }
+    return if count > exponent { count + 2 } else { exponent + 1 }
+  }
+
+  size = if count > 0 { count + 2 } else { 1 }
+  suffix = suffixes[-exponent]
+  out.store_le64(size, suffix)
+  size + suffix.bit_width().ceil_div(8)
+}
+
+// "e-0", "e-1" and so on, as little-endian words.
+const suffixes: [u64; powers.greatest] = tabulate(n => "e-{n}".bytes.load_le64_padded())
+
+fn write_by_library(x: F64, edit out: [u8]) -> Length {
+  text = "{x}"
+  out[..text.size].copy_from(text.bytes)
+  text.size
+}
