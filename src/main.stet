@@ -7,6 +7,7 @@ import ./drawdown
 import ./grid { Point }
 import ./listing
 import ./observations
+import ./pieces
 import ./seam_report
 import ./seams
 import ./sweep
@@ -28,11 +29,16 @@ Options is cli.Cli { command as "COMMAND" }
 
 // The whole sweep is read before anything is printed, so a bad line can't leave half a curve.
 fn read_sweep(file: cli.FileOrDash?) -> List<Point> {
-  var points = List<Point>(), line_number = 0
-  io.reader_or_stdin(file?.path()).each_line(line => {
-    line_number += 1
-    if observations.parse_line(line, line_number) is some(point) { points.push(point) }
-  })
+  var stream = pieces.Stream(io.reader_or_stdin(file?.path()))
+  var points = List<Point>(), line_count = 0
+  while stream.next() is some(text) {
+    parsed = observations.parse(text) catch bad {
+      fail observations.BadLine { ..bad, number: line_count + bad.number }
+    }
+
+    points.extend(parsed.points)
+    line_count += parsed.line_count
+  }
 
   points
 }

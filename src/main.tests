@@ -66,3 +66,11 @@ test "a bad sweep prints no values, and names its line" with scenarios {
     expect run_command("sweep x") == refusal("\"x\": no such file or folder")
   })
 }
+
+test "a byte-order mark is dropped at the start, and nowhere else" with scenarios {
+  with_tool(() => {
+    expect run_command("batches", input: "\u{feff}1 1\r\n1 1").stdout == "1 2 series\n"
+    expect run_command("batches", input: "1 1\n\u{feff}1 1\n")
+      == refusal("line 2: expected two numbers, u and r/B")
+  })
+}

@@ -1,5 +1,6 @@
 // Reads a sweep from text: a line for each observation, with u and then r/B.
 import ./grid { Point }
+import ./runs
 
 pub data BadLine { number: Int, reason: Reason }
 pub type Reason = not_two_numbers | outside(grid.OutsideDomain)
@@ -23,4 +24,24 @@ pub fn parse_line(line: [u8], number: Int) -> Point? {
     else fail BadLine { number, reason: :not_two_numbers }
 
   grid.point(u, r_over_b) catch problem { fail BadLine { number, reason: :outside(problem) } }
+}
+
+// The observations in some whole lines.
+pub data Parsed { points: List<Point>, line_count: Size }
+
+// The lines are numbered from 1. The last needn't have a newline.
+pub fn parse(text: [u8]) -> Parsed {
+  starts = runs.line_starts(text)
+  var points = List<Point>(), block = runs.Block(), done: Size = 0
+  points.reserve(starts.size)
+  while done < starts.size {
+    line = text[starts[done]..starts.get(done + 1) else text.size]
+    done += 1
+    point = parse_line(line, done) else continue
+    points.push(point)
+    ending = runs.ending_of(line) else continue
+    done += block.read_run(text, starts[done..], ending, point.r_over_b, edit points)
+  }
+
+  Parsed { points, line_count: starts.size }
 }

@@ -1,3 +1,7 @@
+import random
+import ./drawdown
+import ./plain
+
 test "spaces, tabs or a comma part the numbers" {
   line = each("0.01 2", "  1e-2\t2.0 ", "0.01,2", "0.01 , 2", "0.01 2 # well 7, at noon")
   expect parse_line(line, 1) == Point { u: 0.01, r_over_b: 2.0 }
@@ -15,4 +19,111 @@ test "anything but two numbers is refused, including a decimal comma" {
 
 test "a point reads back as it's printed" (point: Point) {
   expect parse_line("{point.u} {point.r_over_b}", 1) == point
+}
+
+type Outcome = good(Parsed) | bad(BadLine)
+
+fn is_plain(text: [u8]) -> Bool {
+  fast = Outcome.good(parse(text)) catch bad { Outcome.bad(bad) }
+  fast == (Outcome.good(plain.parse(text)) catch bad { Outcome.bad(bad) })
+}
+
+test "any bytes are parsed as the plain version parses them" (text: List<u8>) {
+  expect is_plain(text)
+}
+
+test "pumping tests are parsed alike" {
+  var text = ""
+  for point in drawdown.sweeps().flatten() { text.add("{point.u} {point.r_over_b}\n") }
+  expect is_plain(text)
+}
+
+// Puts a line in the middle of a run.
+fn amid_run(line: Str) -> Text { "0.25 0.5\n".repeat(18) + line + "0.75 0.5\n".repeat(12) }
+
+test "odd numerals in a run are parsed alike" {
+  numeral = each(
+    "",
+    ".",
+    "e",
+    "1e",
+    "1e-",
+    "e5",
+    ".e1",
+    "1.2.3",
+    "1..2",
+    "1e1.5",
+    "1e--1",
+    "1e1e1",
+    "0x1",
+    "1_0",
+    "1.",
+    ".5",
+    "1.e1",
+    "+1",
+    "-1",
+    " 1",
+    "1 ",
+    "1,",
+    "#1",
+    "1#",
+    "007",
+    "1E+2",
+    "1e-0001",
+    "5e0002",
+    "0",
+    "0.0",
+    "0e5",
+    "512",
+    "511.99999999999997",
+    "511.99999999999998",
+    "5.12e2",
+    "0.6e3",
+    "1e999",
+    "1e-264",
+    "1e-266",
+    "1e-308",
+    "5e-324",
+    "2e-324",
+    "1e-999",
+    "999999999999999999999999e308",
+    "0.00000000000000000000001",
+    "0.000000000000000000000001",
+    "000000000000000000000001",
+    "100000000000000000000000e-23",
+    "1.0000000000000000000000000000000000000001",
+    "1.00000000000000011102230246251565404236316680908203125",
+    "1.00000000000000011102230",
+    "1.00000000000000011102231",
+  )
+  expect is_plain(amid_run("{numeral} 0.5\n"))
+}
+
+test "a line whose ending is slightly different ends a run" {
+  expect is_plain(amid_run(each("1 0.55\n", "1 0.\n", "1 0.5 1\n", "1 0.5", "10.5\n", "1 0.5\r\n")))
+}
+
+// Mostly it's in the domain, with up to 26 digits, the point anywhere, and perhaps an exponent.
+fn any_numeral(edit rng: random.Rng) -> Text {
+  var digits = ""
+  for _ in 0..rng.below(26) { digits.add("{rng.below(10)}") }
+  digits.add("{1 + rng.below(9)}")
+  if rng.below(2) == 0 { return "{rng.below(3) * rng.below(256)}.{digits}" }
+
+  whole = rng.below(digits.size + 1)
+  exponent = 2 - whole - rng.below(if rng.below(4) == 0 { 280 } else { 10 })
+  "{digits[..whole]}.{digits[whole..]}e{exponent}"
+}
+
+test "generated sweeps are parsed alike, whole or damaged" (seed: u32, damage: (u16, u8)?) {
+  var rng = random.new(seed), text = List<u8>()
+  for _ in 0..3 {
+    separator = rng.choice([" ", "\t", ",", " , "]) else panic("there are choices")
+    tail = rng.choice(["\n", "\n", "\r\n", " # a\n", "\n\n"]) else panic("there are choices")
+    ending = "{separator}{any_numeral(edit rng)}{tail}"
+    for _ in 0..1 + rng.below(100) { text.extend("{any_numeral(edit rng)}{ending}") }
+  }
+
+  if damage is some((at, byte)) { text[at % text.size] = byte }
+  expect is_plain(text)
 }
