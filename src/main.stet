@@ -5,9 +5,7 @@ import ./benchmark
 import ./branch_map
 import ./drawdown
 import ./grid { Point }
-import ./listing
-import ./observations
-import ./pieces
+import ./pipeline
 import ./seam_report
 import ./seams
 import ./sweep
@@ -26,28 +24,6 @@ type Command =
   | report                          // print the map, the seams and the times, as with no command
 
 Options is cli.Cli { command as "COMMAND" }
-
-// The whole sweep is read before anything is printed, so a bad line can't leave half a curve.
-fn read_sweep(file: cli.FileOrDash?) -> List<Point> {
-  var stream = pieces.Stream(io.reader_or_stdin(file?.path()))
-  var points = List<Point>(), line_count = 0
-  while stream.next() is some(text) {
-    parsed = observations.parse(text) catch bad {
-      fail observations.BadLine { ..bad, number: line_count + bad.number }
-    }
-
-    points.extend(parsed.points)
-    line_count += parsed.line_count
-  }
-
-  points
-}
-
-fn print_values(points: [Point]) {
-  io.with_stdout(add => {
-    for piece in points.chunks(4096) { add(listing.text(piece, sweep.values(piece))) }
-  })
-}
 
 // Observations are numbered from 1 here, and a batch's last one is included.
 fn print_batches(points: [Point]) {
@@ -79,8 +55,8 @@ fn print_report() -> u8 {
 fn run(command: Command) -> u8 {
   match command {
     :at(u, r_over_b) => io.write_stdout("{well.value(grid.point(u, r_over_b))}\n")
-    :sweep(file) => print_values(read_sweep(file))
-    :batches(file) => print_batches(read_sweep(file))
+    :sweep(file) => pipeline.print_values(file?.path())
+    :batches(file) => print_batches(pipeline.read_points(file?.path()))
     :map => io.write_stdout(branch_map.text())
     :seams => return print_seams()
     :time => print_times()

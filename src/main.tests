@@ -1,5 +1,6 @@
 // These tests run the real main on a simulated machine.
 import server/scenarios { CommandResult, run_command, write_file }
+import ./plain
 
 fn with_tool(scene: fn()) { scenarios.run(main, autostart: false, scene) }
 
@@ -72,5 +73,36 @@ test "a byte-order mark is dropped at the start, and nowhere else" with scenario
     expect run_command("batches", input: "\u{feff}1 1\r\n1 1").stdout == "1 2 series\n"
     expect run_command("batches", input: "1 1\n\u{feff}1 1\n")
       == refusal("line 2: expected two numbers, u and r/B")
+  })
+}
+
+// About 200 KB, which is read in several pieces.
+fn long_sweep() -> Text {
+  var text = "# u r/B\n"
+  for point in drawdown.sweeps().first_items(6).flatten() {
+    text.add("{point.u} {point.r_over_b}\n")
+  }
+
+  text
+}
+
+test "a long sweep comes out in order, as the plain version prints it" with scenarios {
+  text = long_sweep()
+  points = plain.parse(text).points
+  expected = plain.listing(points, points.map(point => well.value(point)))
+  with_tool(() => {
+    write_file("in", text)
+    expect run_command("sweep in") == CommandResult { stdout: expected }
+    expect run_command("sweep", input: text) == CommandResult { stdout: expected }
+  })
+}
+
+test "the first bad line of a long sweep is named, whichever piece is parsed first" with scenarios {
+  text = long_sweep() + "0 1\n" + long_sweep() + "x\n"
+  expected = refusal("line 6002: u must be above 0 and below 512")
+  with_tool(() => {
+    write_file("in", text)
+    expect run_command("sweep in") == expected
+    expect run_command("sweep", input: text) == expected
   })
 }

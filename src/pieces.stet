@@ -3,6 +3,8 @@ import io
 
 const byte_order_mark: [u8; 3] = [0xef, 0xbb, 0xbf]
 
+fn without_mark(text: [u8]) -> [u8] { text.strip_prefix(byte_order_mark) else text }
+
 // An input that's read in order.
 pub type Stream { reader: io.Reader }
 
@@ -22,14 +24,11 @@ pub fn Stream.next(edit self) -> List<u8>? {
   if searched > 0 { @take_bytes(searched) } else { none }
 }
 
+pub fn Stream.has_ended(edit self) -> Bool { @reader.fill(1) == 0 }
+
 fn Stream.take_bytes(edit self, size: Size) -> List<u8> {
   text = @reader.buffered()[..size]
-  lines = copy if @reader.position() == 0 {
-    text.strip_prefix(byte_order_mark) else text
-  } else {
-    text
-  }
-
+  lines = copy if @reader.position() == 0 { without_mark(text) } else { text }
   @reader.skip(size)
   lines
 }
