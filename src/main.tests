@@ -76,7 +76,7 @@ test "a byte-order mark is dropped at the start, and nowhere else" with scenario
   })
 }
 
-// About 200 KB, which is read in several pieces.
+// About 200 KB, which is several pieces, and is enough for a file to be read twice.
 fn long_sweep() -> Text {
   var text = "# u r/B\n"
   for point in drawdown.sweeps().first_items(6).flatten() {

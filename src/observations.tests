@@ -23,9 +23,12 @@ test "a point reads back as it's printed" (point: Point) {
 
 type Outcome = good(Parsed) | bad(BadLine)
 
+// Do both `parse` and `check` agree with the plain version?
 fn is_plain(text: [u8]) -> Bool {
-  fast = Outcome.good(parse(text)) catch bad { Outcome.bad(bad) }
-  fast == (Outcome.good(plain.parse(text)) catch bad { Outcome.bad(bad) })
+  expected = Outcome.good(plain.parse(text)) catch bad { Outcome.bad(bad) }
+  parsed = Outcome.good(parse(text)) catch bad { Outcome.bad(bad) }
+  line_count = check(text) catch bad { return parsed == expected and expected == :bad(bad) }
+  parsed == expected and expected is :good(good) and good.line_count == line_count
 }
 
 test "any bytes are parsed as the plain version parses them" (text: List<u8>) {
@@ -79,6 +82,12 @@ test "odd numerals in a run are parsed alike" {
     "511.99999999999998",
     "5.12e2",
     "0.6e3",
+    ".6e3",
+    "499.9",
+    "513.",
+    "0.e1",
+    "0513",
+    "4e3",
     "1e999",
     "1e-264",
     "1e-266",

@@ -32,3 +32,66 @@ fn Stream.take_bytes(edit self, size: Size) -> List<u8> {
   @reader.skip(size)
   lines
 }
+
+// A regular file, whose pieces can be read in any order and on any core. As with a Stream, what's
+// added to it after it's opened is left out.
+pub type Sliced { file: io.File, size: Size, piece_size: PieceSize }
+pub type PieceSize = Int where 1 <= it <= 1 << 30
+
+pub fn Sliced.new(take file: io.File, piece_size: PieceSize) -> Sliced {
+  Sliced { size: file.size(), file, piece_size }
+}
+
+pub fn Sliced.starts(self) -> List<Size> {
+  List.filled_by(@size.ceil_div(@piece_size), k => k * @piece_size)
+}
+
+// A piece is read with this many more bytes, which nearly always hold the end of its last line.
+const overlap = 256
+
+// Calls `f` with the lines that begin in the piece at `start`.
+pub fn Sliced.with_piece<T: Owned, E>(self, start: Size, f: fn([u8]) -> T fails E) -> T {
+  require start < @size
+
+  // A line begins after a newline, so the piece's newlines lie one byte before the piece does.
+  from = max(start - 1, 0)
+  last = min(start + @piece_size, @size) - 1 - from
+  var bytes = @read(from, last + overlap)
+  first = if start == 0 { 0 } else { bytes[..last].find_or_end('\n') + 1 }
+  if first > last { return f([]) }
+
+  while not bytes[last..].has('\n') and from + bytes.size < @size {
+    bytes.extend(@read(from + bytes.size, bytes.size))
+  }
+
+  text = bytes.first_items(last + bytes[last..].find_or_end('\n') + 1)[first..]
+  f(if start == 0 { without_mark(text) } else { text })
+}
+
+// Reads up to `size` bytes. Like a Stream, it fails with `busy` if the file has become shorter.
+fn Sliced.read(self, at: Size, size: Size) -> List<u8> {
+  @file.read_exact(at, min(size, @size - at)) else fail @file.error(:busy)
+}
+
+pub fn Sliced.changed(self) -> io.Error { @file.error(:changed) }
+
+// Tells one version of a piece from another, unless they were made to collide. It's Fletcher's
+// checksum in each of eight lanes.
+pub simd fn checksum(text: [u8]) -> u64 {
+  var sums = [u64(0); 8], weighted = [u64(0); 8], at: Size = 0
+  while at + 64 <= text.size {
+    for lane in 0..8 {
+      sums[lane] = sums[lane] +% text.load_le64(at + 8 * lane)
+      weighted[lane] = weighted[lane].rotate_left(1) +% sums[lane]
+    }
+
+    at += 64
+  }
+
+  var total = u64(text.size)
+  for byte in text[at..] { total = mix(total, byte) }
+  for lane in 0..8 { total = mix(mix(total, sums[lane]), weighted[lane]) }
+  total
+}
+
+fn mix(total: u64, word: u64) -> u64 { ((total ^ word) *% 0x9e37_79b9_7f4a_7c15).rotate_left(29) }

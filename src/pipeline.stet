@@ -5,13 +5,63 @@ import ./grid { Point }
 import ./listing
 import ./observations { BadLine }
 import ./packed { Packed }
-import ./pieces { Stream }
+import ./pieces { Sliced, Stream }
 import ./sweep
 
-// The whole sweep is read before anything is printed, so a bad line can't leave half a curve.
+// The whole sweep is checked before anything is printed, so a bad line can't leave half a curve.
 pub fn print_values(path: Path?) {
-  held = hold(io.reader_or_stdin(path))
-  print_in_order(held, piece => results(piece.points()))
+  opened = if path is some(name) { io.open(name) } else { io.open_stdin() }
+  file = take opened else return print_held(io.stdin())
+  if can_read_twice(file.stat()) {
+    print_reading_twice(Sliced(file, piece_size))
+  } else {
+    print_held(file.into_reader())
+  }
+}
+
+const piece_size = 128 * 1024
+
+// A small file isn't worth it, and those in /proc and /sys don't have the size that they report.
+fn can_read_twice(input: io.Stat) -> Bool {
+  if input.kind != :file or input.size <= piece_size { return false }
+
+  // The results mustn't overwrite lines that are still to be read, as they would with `1<> FILE`.
+  output = io.stat("/dev/stdout") catch _ { return false }
+  not (output is some(stat) and stat.is_same_file(input))
+}
+
+fn print_held(take reader: io.Reader) {
+  print_in_order(hold(reader), piece => results(piece.points()))
+}
+
+// Between the two readings, only a checksum of each piece is kept.
+data Checked { start: Size, checksum: u64 }
+
+fn print_reading_twice(file: Sliced) {
+  checked = cores.fold(
+    file.starts(),
+    :in_order,
+    Progress<Checked> {},
+    start => check(file, start),
+    Progress.add,
+  )
+  print_in_order(checked.kept, piece => reread(file, piece))
+}
+
+fn check(file: Sliced, start: Size) -> Outcome<Checked> {
+  file.with_piece(start, text => {
+    line_count = observations.check(text) catch line { return :bad(line) }
+    :good(line_count, Checked { start, checksum: pieces.checksum(text) })
+  })
+}
+
+fn reread(file: Sliced, piece: Checked) -> List<u8> {
+  parsed = file.with_piece(piece.start, text => {
+    if pieces.checksum(text) != piece.checksum { fail file.changed() }
+    observations.parse(text) catch _ { fail file.changed() }
+  })
+
+  results(parsed.points)
 }
 
 pub fn read_points(path: Path?) -> List<Point> {

@@ -10,7 +10,8 @@ import ./wide { Wide }
 const width = 32
 
 // All that follows u on a line, up to and including the newline.
-pub type Ending { bytes: [u8; width], size: EndingSize }
+// The mask has a bit for each of its bytes.
+pub type Ending { bytes: [u8; width], mask: u32 }
 type EndingSize = Int where 1 <= it <= width
 
 const numeral_bytes = ascii_set("0123456789.eE+-")
@@ -25,7 +26,7 @@ pub fn ending_of(line: [u8]) -> Ending? {
 
   var bytes = [u8(0); width]
   bytes[..size].copy_from(line[start..])
-  Ending { bytes, size }
+  Ending { bytes, mask: u32.max_value() >> (width - size) }
 }
 
 // A numeral's digits are padded with zeros to this many, and read as an integer.
@@ -69,33 +70,77 @@ pub fn Block.read_run(
 // 32 bytes of all ones, and then 32 of zeros. A slice of it picks out the start of a row.
 const stencil: [u8; 2 * width] = tabulate(k => if k < width { 0xff } else { 0 })
 
+// A numeral has `count` digits, `whole` of them before its point. Its value is those digits, padded
+// to `most_digits`, times 10^exponent.
+data Shape { whole: DigitCount, count: DigitCount, exponent: powers.Exponent }
+type DigitCount = Int where 0 <= it <= most_digits
+
+// Returns none unless the window begins with a numeral and then the ending.
+inline fn shape_of(window: [u8], ending: Ending) -> Shape? {
+  require window.size == window_size
+
+  marks = ~masks.bitmask_x32(k => window[k].is_digit())
+
+  // Most numerals are like 0.0123.
+  if marks & 3 == 2 and window[1] == '.' {
+    end = (marks & ~3).trailing_zeros()
+    if end <= most_digits + 1 and ending.is_at(window, end) {
+      return Shape { whole: 1, count: end - 1, exponent: 1 - most_digits }
+    }
+  }
+
+  whole = marks.trailing_zeros()
+  has_point = window[whole] == '.'
+  var end = (if has_point { marks & (marks -% 1) } else { marks }).trailing_zeros()
+  count = end - Int(has_point)
+  if not (1 <= count <= most_digits and whole <= most_digits) { return none }
+
+  var exponent: powers.Exponent = whole - most_digits
+  if window[end] | 0x20 == 'e' {
+    (written, size) = try read_exponent(window[end + 1..][..4])
+    exponent = try powers.Exponent.of(exponent + written)
+    end += 1 + size
+  }
+
+  if ending.is_at(window, end) { Shape { whole, count, exponent } } else { none }
+}
+
+inline fn Ending.is_at(self, window: [u8], at: Int) -> Bool {
+  require 0 <= at <= window.size - width
+
+  ~masks.bitmask_x32(k => window[at + k] == @bytes[k]) & @mask == 0
+}
+
+// Returns the number of lines in a run that are sure to be good, without working out their values.
+pub simd fn count_good(text: [u8], starts: [Size], ending: Ending) -> Size {
+  for number, start in starts {
+    if start > text.size - window_size { return number }
+
+    window = text[start..][..window_size]
+    shape = shape_of(window, ending) else return number
+
+    first_nonzero = masks.bitmask_x32(k => i8.wrap(window[k]) > '0').trailing_zeros()
+    is_positive = first_nonzero < shape.count + Int(shape.whole < shape.count)
+    magnitude = shape.exponent + most_digits
+    if not (is_positive and (magnitude <= 2 or is_below_500(window, shape))) { return number }
+  }
+
+  starts.size
+}
+
+inline fn is_below_500(window: [u8], shape: Shape) -> Bool {
+  shape.exponent + most_digits == 3 and window[0].is_digit() and window[0] < '5'
+}
+
 // Takes lines apart until one doesn't fit, and returns their number.
 simd fn Block.scan(edit self, text: [u8], starts: [Size], ending: Ending) -> Count {
   require starts.size <= capacity
 
-  ending_bytes = ending.bytes
-  ending_mask = u32.max_value() >> (width - ending.size)
   for slot, start in starts {
     if start > text.size - window_size { return slot }
 
     window = text[start..][..window_size]
-    marks = ~masks.bitmask_x32(k => window[k].is_digit())
-    whole = marks.trailing_zeros()
-    has_point = window[whole] == '.'
-    var end = (if has_point { marks & (marks -% 1) } else { marks }).trailing_zeros()
-    count = end - Int(has_point)
-    if not (1 <= count <= most_digits and whole <= most_digits) { return slot }
-
-    var exponent: powers.Exponent = whole - most_digits
-    if window[end] | 0x20 == 'e' {
-      (written, size) = read_exponent(window[end + 1..][..4]) else return slot
-      exponent = powers.Exponent.of(exponent + written) else return slot
-      end += 1 + size
-    }
-
-    rest = window[end..][..width]
-    if ~masks.bitmask_x32(k => rest[k] == ending_bytes[k]) & ending_mask != 0 { return slot }
-
+    Shape { whole, count, exponent } = shape_of(window, ending) else return slot
     @scales[slot] = powers.of_ten(exponent)
     (is_whole, is_digit) = (stencil[width - whole..][..width], stencil[width - count..][..width])
     for k in 0..width {

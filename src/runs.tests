@@ -11,4 +11,5 @@ test "ordinary lines aren't left to the plain parser" {
   ending = ending_of(line) else panic("it has an ending")
   var block = Block(), points = List<Point>()
   expect block.read_run(text, line_starts(text), ending, 1.0, edit points) == 100
+  expect count_good(text, line_starts(text), ending) == 100
 }

@@ -29,3 +29,19 @@ if [ -w /dev/full ]; then
   [ "$code" -eq 2 ]
   [ "$(cat err)" = 'leaky: "standard output": the disk is full' ]
 fi
+
+# A file can be overwritten by its own results.
+cp in both
+"$PROGRAM" sweep both 1<> both
+cmp both out
+
+# A file is read twice. If it's rewritten in between, none of the new lines is printed.
+cp in moving
+{ code=0; "$PROGRAM" sweep moving 2> err || code=$?; echo "$code" > code; } | {
+  dd bs=1 count=1 2> /dev/null
+  tr 1 2 < in 1<> moving
+  cat
+} > partial
+[ "$(cat code)" -eq 2 ]
+grep -q changed err
+head -c "$(wc -c < partial)" out | cmp - partial
