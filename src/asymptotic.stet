@@ -8,7 +8,8 @@
 // and this is the usual expansion of K0(r/B). For u < v, the mirror identity gives W.
 import math { pi }
 import ./elementary { exp, tabulate }
-import ./grid { Point }
+import ./mirror { Steady }
+import ./rows { Row }
 
 // The expansion diverges. Its terms are least about here when b is 32, the least that it's given.
 const terms = 30
@@ -18,30 +19,26 @@ const terms = 30
 const largest_excess = 64.0
 
 // Evaluates n points side by side. No lane affects another's value.
-pub inline fn values<n>(points: [Point; n]) -> [F64; n] {
+pub inline fn values<n>(row: Row<n>, edit steady: Steady) -> [F64; n] {
   var v = [0.0; n], root_a = [0.0; n], root_b = [0.0; n], out = [0.0; n]
   for lane in 0..n {
-    v[lane] = min(points[lane].v(), points[lane].r_over_b + largest_excess)
-    root_a[lane] = (points[lane].u.sqrt() - v[lane].sqrt()).abs()
-    root_b[lane] = points[lane].u.sqrt() + v[lane].sqrt()
+    v[lane] = min(row.v[lane], row.r_over_b[lane] + largest_excess)
+    root_a[lane] = (row.u[lane].sqrt() - v[lane].sqrt()).abs()
+    root_b[lane] = row.u[lane].sqrt() + v[lane].sqrt()
   }
 
   tails = expansions(root_a, root_b)
-  var mirrored_count = 0
-  for lane in 0..n {
-    out[lane] = exp(-(points[lane].u + v[lane])) * tails[lane]
-    mirrored_count += Int(points[lane].u < v[lane])
-  }
+  for lane in 0..n { out[lane] = exp(-(row.u[lane] + v[lane])) * tails[lane] }
 
-  if mirrored_count == 0 { return out }
+  steady.reflect(row, out, lane => row.u[lane] < v[lane], () => wholes(row.r_over_b))
+}
 
-  for lane in 0..n { root_b[lane] = (2.0 * points[lane].r_over_b).sqrt() }
-  halves = expansions([0.0; n], root_b)
-  for lane in 0..n {
-    whole = 2.0 * exp(-points[lane].r_over_b) * halves[lane]
-    out[lane] = if points[lane].u < v[lane] { whole - out[lane] } else { out[lane] }
-  }
-
+// 2 K0(r/B).
+inline fn wholes<n>(r_over_b: [F64; n]) -> [F64; n] {
+  var root_b = [0.0; n]
+  for lane in 0..n { root_b[lane] = (2.0 * r_over_b[lane]).sqrt() }
+  var out = expansions([0.0; n], root_b)
+  for lane in 0..n { out[lane] = 2.0 * exp(-r_over_b[lane]) * out[lane] }
   out
 }
 

@@ -1,6 +1,8 @@
 import ./accuracy { corners, misses }
+import ./grid { Point }
+import ./well
 
-fn value(point: Point) -> F64 { values([point])[0] }
+fn value(point: Point) -> F64 { well.value_by(:asymptotic, point) }
 
 test "the scaled tail agrees with the library's erfc" {
   x = F64(each(0..=92)) / 4.0  // Quarters have exact squares.

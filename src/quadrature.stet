@@ -8,7 +8,8 @@
 // If the lower limit is negative, W is the integral over the whole line, 2 K0(r/B), less a tail.
 import math { pi }
 import ./elementary { exp, tabulate }
-import ./grid { Point }
+import ./mirror { Steady }
+import ./rows { Row }
 
 // The integral is cut off where the Gaussian has fallen to exp(-cutoff) of its first value.
 const cutoff = 32.0
@@ -17,29 +18,25 @@ const cutoff = 32.0
 const largest_v = 80.0
 
 // Evaluates n points side by side. No lane affects another's value.
-pub inline fn values<n>(points: [Point; n]) -> [F64; n] {
-  var v = [0.0; n], start = [0.0; n], r_over_b = [0.0; n], out = [0.0; n]
+pub inline fn values<n>(row: Row<n>, edit steady: Steady) -> [F64; n] {
+  var v = [0.0; n], start = [0.0; n], out = [0.0; n]
   for lane in 0..n {
-    r_over_b[lane] = points[lane].r_over_b
-    v[lane] = min(points[lane].v(), largest_v)
-    start[lane] = (points[lane].u.sqrt() - v[lane].sqrt()).abs()
+    v[lane] = min(row.v[lane], largest_v)
+    start[lane] = (row.u[lane].sqrt() - v[lane].sqrt()).abs()
   }
 
-  tails = scaled_integrals(start, r_over_b)
-  var mirrored_count = 0
+  tails = scaled_integrals(start, row.r_over_b)
   for lane in 0..n {
-    out[lane] = 2.0 * exp(-(points[lane].u + v[lane])) * tails[lane]
-    mirrored_count += Int(points[lane].u < v[lane])
+    out[lane] = 2.0 * exp(-(row.u[lane] + v[lane])) * tails[lane]
   }
 
-  if mirrored_count == 0 { return out }
+  steady.reflect(row, out, lane => row.u[lane] < v[lane], () => wholes(row.r_over_b))
+}
 
-  halves = scaled_integrals([0.0; n], r_over_b)
-  for lane in 0..n {
-    whole = 4.0 * exp(-r_over_b[lane]) * halves[lane]
-    out[lane] = if points[lane].u < v[lane] { whole - out[lane] } else { out[lane] }
-  }
-
+// 2 K0(r/B).
+inline fn wholes<n>(r_over_b: [F64; n]) -> [F64; n] {
+  var out = scaled_integrals([0.0; n], r_over_b)
+  for lane in 0..n { out[lane] = 4.0 * exp(-r_over_b[lane]) * out[lane] }
   out
 }
 

@@ -1,6 +1,8 @@
 import ./accuracy { corners, misses }
+import ./grid { Point }
+import ./well
 
-fn value(point: Point) -> F64 { values([point])[0] }
+fn value(point: Point) -> F64 { well.value_by(:quadrature, point) }
 
 test "the rule is exact for every power up to twice its number of nodes" {
   power = each(0..2 * node_count)

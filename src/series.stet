@@ -5,7 +5,8 @@
 // That's only quick while v is small. Otherwise it's summed with u and v exchanged, which gives
 // W(v, r/B), and the mirror identity W(u, r/B) = 2 K0(r/B) - W(v, r/B) does the rest.
 import ./elementary { exp, factorial, ln, polynomial, tabulate }
-import ./grid { Point }
+import ./mirror { Steady }
+import ./rows { Row, any_lane }
 
 const euler_gamma = 0.5772156649015329
 
@@ -15,24 +16,39 @@ const terms = 16
 // W(v, r/B) is below 1e-29 from here on, and is lost in rounding beside 2 K0(r/B).
 const largest_v = 64.0
 
-pub inline fn value(point: Point) -> F64 {
-  v = point.v()
-  is_mirrored = v > 1.0
-  start = if is_mirrored { min(v, largest_v) } else { point.u }
-  tail = sum(start, if is_mirrored { point.u } else { v })
-  if is_mirrored { 2.0 * bessel_k0(point.r_over_b) - tail } else { tail }
+// Evaluates n points side by side. No lane affects another's value.
+pub inline fn values<n>(row: Row<n>, edit steady: Steady) -> [F64; n] {
+  var start = [0.0; n], ratio = [0.0; n]
+  for lane in 0..n {
+    v = row.v[lane]
+    start[lane] = if v <= 1.0 { row.u[lane] } else { min(v, largest_v) }
+    ratio[lane] = if v <= 1.0 { v } else { row.u[lane] }
+  }
+
+  steady.reflect(row, sums(start, ratio), lane => row.v[lane] > 1.0, () => wholes(row.r_over_b))
 }
 
-// Each E_(n+1) comes from the one before. That multiplies an error by start / n, but the weights
+// A term is dropped once its weight is below 2^-58 in every lane, as it and the later ones then
+// leave every bit of the sum as it is. These are the ratios that give each term that weight.
+const negligible_ratios: [F64; terms] =
+  tabulate(k => factorial(k).ldexp(-58).pow(1.0 / F64(max(k, 1))))
+
+// Each E_(k+1) comes from the one before. That multiplies an error by start / k, but the weights
 // fall faster, since start times ratio is (r/B)^2 / 4 at most.
-inline fn sum(start: F64, ratio: F64) -> F64 {
-  decay = exp(-start)
-  var integral = exponential_integral(start, decay), weight = 1.0, total = integral
-  for n in 1..terms {
-    inverse = 1.0 / F64(n)
-    integral = integral.mul_add(-start * inverse, decay * inverse)
-    weight *= -ratio * inverse
-    total = weight.mul_add(integral, total)
+inline fn sums<n>(start: [F64; n], ratio: [F64; n]) -> [F64; n] {
+  var decay = [0.0; n], weight = [1.0; n]
+  for lane in 0..n { decay[lane] = exp(-start[lane]) }
+  var integral = exponential_integrals(start, decay), total = integral
+  for k in 1..terms {
+    is_worth_asking = k >= 5 and k % 2 == 1
+    if is_worth_asking and not any_lane<n>(lane => ratio[lane] > negligible_ratios[k]) { break }
+
+    inverse = 1.0 / F64(k)
+    for lane in 0..n {
+      integral[lane] = integral[lane].mul_add(-start[lane] * inverse, decay[lane] * inverse)
+      weight[lane] *= -ratio[lane] * inverse
+      total[lane] = weight[lane].mul_add(integral[lane], total[lane])
+    }
   }
 
   total
@@ -70,12 +86,22 @@ fn convergent(zeroth: F64, constant: F64, slope: F64) -> Polynomial {
 
 // E1(x), given exp(-x). Above 2 only its absolute error is small, which is all that the mirror
 // identity needs.
-inline fn exponential_integral(x: F64, decay: F64) -> F64 {
-  if x <= power_series_end {
-    x.mul_add(polynomial(e1_coefficients, -x), -euler_gamma) - ln(x)
-  } else {
-    decay * polynomial(numerator, x) / polynomial(denominator, x)
+inline fn exponential_integrals<n>(x: [F64; n], decay: [F64; n]) -> [F64; n] {
+  var out = [0.0; n]
+  if any_lane<n>(lane => x[lane] <= power_series_end) {
+    for lane in 0..n {
+      out[lane] = x[lane].mul_add(polynomial(e1_coefficients, -x[lane]), -euler_gamma) - ln(x[lane])
+    }
   }
+
+  if any_lane<n>(lane => x[lane] > power_series_end) {
+    for lane in 0..n {
+      fraction = decay[lane] * polynomial(numerator, x[lane]) / polynomial(denominator, x[lane])
+      out[lane] = if x[lane] > power_series_end { fraction } else { out[lane] }
+    }
+  }
+
+  out
 }
 
 // The two power series in K0, in powers of (r/B)^2 / 4.
@@ -88,8 +114,15 @@ fn digamma(n: Int) -> F64 {
   total
 }
 
-inline fn bessel_k0(x: F64) -> F64 {
-  half = x / 2.0
-  square = half * half
-  polynomial(k0_coefficients, square) - ln(half) * polynomial(i0_coefficients, square)
+// 2 K0(r/B).
+inline fn wholes<n>(r_over_b: [F64; n]) -> [F64; n] {
+  var out = [0.0; n]
+  for lane in 0..n {
+    half = r_over_b[lane] / 2.0
+    square = half * half
+    out[lane] =
+      2.0 * (polynomial(k0_coefficients, square) - ln(half) * polynomial(i0_coefficients, square))
+  }
+
+  out
 }

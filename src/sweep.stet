@@ -1,7 +1,10 @@
 // Evaluates many observations at once. They're split into batches, so that each batch can run
 // through one branch in vector registers.
+import masks
 import ./asymptotic
 import ./grid { Branch, Point }
+import ./mirror { Steady }
+import ./rows { Row }
 import ./quadrature
 import ./series
 import ./well
@@ -33,12 +36,41 @@ pub fn split(points: [Point]) -> List<Batch> {
   while start < points.size {
     branch = points[start].branch()
     var end = start + 1
-    while end < points.size and points[end].branch() == branch { end += 1 }
+    while end < points.size and points[end].branch() == branch {
+      end += 1
+      if end - start == stride { end = skip_strides(points, end, branch) }
+    }
+
     batches.push(Batch { branch, start, end })
     start = end
   }
 
   batches
+}
+
+const stride = 16
+
+// Goes on from `start` for as long as a whole stride of points lies within the branch.
+simd fn skip_strides(points: [Point], start: Size, branch: Branch) -> Size {
+  require start <= points.size
+  claim start <= result <= points.size
+  claim every at in start..result { points[at].branch() == branch }
+  claim terminates
+
+  (is_series, is_asymptotic) = (branch == :series, branch == :asymptotic)
+  var end = start
+  while end + stride <= points.size {
+    strays = masks.bitmask_x16(lane => {
+      Point { u, r_over_b } = points[end + lane]
+      (((u < 2.0) & (r_over_b < 2.0)) != is_series)
+        | (((u >= 32.0) | (r_over_b >= 16.0)) != is_asymptotic)
+    })
+
+    if strays != 0 { break }
+    end += stride
+  }
+
+  end
 }
 
 // W at each point, in order. Each value is exactly what `well.value` gives.
@@ -62,25 +94,33 @@ pub simd fn fill(branch: Branch, points: [Point], edit out: [F64]) {
   require out.size == points.size
 
   match branch {
-    :series => for at, point in points { out[at] = series.value(point) }
-    :quadrature => fill_rows(points, edit out, row => quadrature.values(row))
-    :asymptotic => fill_rows(points, edit out, row => asymptotic.values(row))
+    :series =>
+      fill_rows<16>(points, edit out, (row, edit steady) => series.values(row, edit steady))
+    :quadrature =>
+      fill_rows<8>(points, edit out, (row, edit steady) => quadrature.values(row, edit steady))
+    :asymptotic =>
+      fill_rows<16>(points, edit out, (row, edit steady) => asymptotic.values(row, edit steady))
   }
 }
 
-const lanes = 8
-
-inline fn fill_rows(
+inline fn fill_rows<lanes>(
   points: [Point],
   edit out: [F64],
-  evaluate: fn([Point; lanes]) -> [F64; lanes],
+  evaluate: fn(Row<lanes>, edit Steady) -> [F64; lanes],
 ) {
   require out.size == points.size
 
-  for at in 0..points.size by lanes {
-    count = min(lanes, points.size - at)
-    var row = [points[at]; lanes]  // A short row's spare lanes repeat its first point.
-    row[..count].copy_from(points[at..at + count])
-    out[at..at + count].copy_from(evaluate(row)[..count])
+  var steady = Steady(), at: Size = 0
+  while at + lanes <= points.size {
+    row = Row<lanes>.of(lane => points[at + lane])
+    found = if steady.is_reached(row) { [steady.value; lanes] } else { evaluate(row, edit steady) }
+    for lane in 0..lanes { out[at + lane] = found[lane] }
+    at += lanes
+  }
+
+  if at < points.size {
+    // A short row's spare lanes repeat its last point.
+    row = Row<lanes>.of(lane => points[min(at + lane, points.size - 1)])
+    out[at..].copy_from(evaluate(row, edit steady)[..points.size - at])
   }
 }

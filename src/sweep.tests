@@ -35,3 +35,23 @@ test "extreme observations don't disturb their neighbors" {
   points = accuracy.corners(each(Branch.all))
   expect values(points) == points.map(point => well.value(point))
 }
+
+// A well's readings share 2 K0(r/B), and the late ones are just that. The wells overlap in a row.
+test "readings have the same values in a pumping test as they have by themselves" (seed: u32) {
+  var rng = random.new(seed), points = List<Point>()
+  for _ in 0..3 {
+    r_over_b = if rng.below(8) == 0 { 0.0 } else { (8.99 - 14.0 * rng.float()).exp2() }
+    first_u = min(max(r_over_b * r_over_b, 1e-3) / (r_over_b + 1.0) / 4.0, 500.0)
+    for k in 0..rng.below(150) { points.push(grid.point(first_u * 0.95.powi(k), r_over_b)) }
+  }
+
+  if rng.below(2) == 0 { points.reverse() }
+  expect values(points) == points.map(point => well.value(point))
+}
+
+test "a long batch ends just where its branch does" {
+  (size, u) = (each(1..70), each(1.9999999999999998, 2.0, 32.0))
+  other = if u < 32.0 { grid.point(u, 16.0) } else { grid.point(31.0, 15.0) }
+  points = List.filled(size, grid.point(u, 0.0)) + List.filled(20, other)
+  expect split(points).map(batch => batch.end) == [size, size + 20]
+}
