@@ -1,6 +1,6 @@
 // The text of a sweep's results: a line "u r/B W" for each observation.
 import ./grid { Point }
-import ./numerals { Numerals, Slot, capacity, room }
+import ./numerals { Count, Length, Numerals, Slot, Spelled, capacity, room }
 
 const longest_line = 3 * (numerals.longest + 1)
 
@@ -23,18 +23,10 @@ type Columns {
   u: Numerals = Numerals(),
   r_over_b: Numerals = Numerals(),
   value: Numerals = Numerals(),
-  middle: Middle = Middle(0.0),
-}
 
-// What stands between u and W. A well has one r/B, so this seldom changes.
-data Middle { r_over_b: F64, bytes: [u8; room], size: MiddleSize }
-type MiddleSize = Int where 0 <= it <= numerals.longest + 2
-
-fn Middle.new(r_over_b: F64) -> Middle {
-  spaced = " {r_over_b} "
-  var bytes = [u8(0); room]
-  bytes[..spaced.size].copy_from(spaced.bytes)
-  Middle { r_over_b, bytes, size: spaced.size }
+  // A well has one r/B, so the last one is kept.
+  shared: F64 = 0.0,
+  shared_numeral: Spelled = Spelled.of("0"),
 }
 
 // Writes a block of lines at the start of `out`, and returns their size.
@@ -49,46 +41,42 @@ simd fn Columns.write(edit self, points: [Point], values: [F64], edit out: [u8])
     others += Int(point.r_over_b != shared)
   }
 
-  @u.spell()
-  @value.spell()
+  @u.spell(points.size)
+  @value.spell(points.size)
   if others == 0 {
-    if @middle.r_over_b != shared { @middle = Middle(shared) }
-    middle = @middle
-    return write_lines(@u, @value, points.size, edit out, (_, edit gap) => {
-      gap.copy_from(middle.bytes)
-      middle.size
-    })
+    if @shared != shared {
+      (@shared, @shared_numeral) = (shared, Spelled.of("{shared}"))
+    }
+
+    return @write_sharing(points.size, edit out)
   }
 
   for at, point in points { @r_over_b.numbers[at] = point.r_over_b }
-  @r_over_b.spell()
-  write_lines(@u, @value, points.size, edit out, (slot, edit gap) => {
-    var numeral = [u8(0); room]
-    size = @r_over_b.write(slot, edit numeral)
-    gap[0] = ' '
-    gap[1..].copy_from(numeral[..room - 1])
-    gap[size + 1] = ' '
-    size + 2
-  })
+  @r_over_b.spell(points.size)
+  @write_lines(points.size, edit out, (slot, edit gap) => @r_over_b.write(slot, edit gap))
 }
 
-inline fn write_lines(
-  u: Numerals,
-  value: Numerals,
-  count: Int,
-  edit out: [u8],
-  write_middle: fn(Slot, edit [u8]) -> MiddleSize,
-) -> Size {
-  require 0 <= count <= capacity
+simd fn Columns.write_sharing(self, count: Count, edit out: [u8]) -> Size {
+  numeral = @shared_numeral
+  @write_lines(count, edit out, (_, edit gap) => numeral.write(edit gap))
+}
 
+inline fn Columns.write_lines(
+  self,
+  count: Count,
+  edit out: [u8],
+  write_r_over_b: fn(Slot, edit [u8]) -> Length,
+) -> Size {
   var size: Size = 0
   for slot in 0..count {
     edit line = out[size..][..longest_line + room]
-    var at: Int = u.write(slot, edit line[..room])
-    at += write_middle(slot, edit line[at..][..room])
-    at += value.write(slot, edit line[at..][..room])
-    line[at] = '\n'
-    size += at + 1
+    first = @u.write(slot, edit line[..room])
+    line[first] = ' '
+    second = first + 1 + write_r_over_b(slot, edit line[first + 1..][..room])
+    line[second] = ' '
+    third = second + 1 + @value.write(slot, edit line[second + 1..][..room])
+    line[third] = '\n'
+    size += third + 1
   }
 
   size

@@ -76,12 +76,10 @@ test "a byte-order mark is dropped at the start, and nowhere else" with scenario
   })
 }
 
-// About 200 KB, which is several pieces, and is enough for a file to be read twice.
+// About 400 KB, which is several pieces, and is enough for a file to be read twice.
 fn long_sweep() -> Text {
   var text = "# u r/B\n"
-  for point in drawdown.sweeps().first_items(6).flatten() {
-    text.add("{point.u} {point.r_over_b}\n")
-  }
+  for point in drawdown.sweeps().flatten().repeat(2) { text.add("{point.u} {point.r_over_b}\n") }
 
   text
 }
@@ -99,7 +97,7 @@ test "a long sweep comes out in order, as the plain version prints it" with scen
 
 test "the first bad line of a long sweep is named, whichever piece is parsed first" with scenarios {
   text = long_sweep() + "0 1\n" + long_sweep() + "x\n"
-  expected = refusal("line 6002: u must be above 0 and below 512")
+  expected = refusal("line 16002: u must be above 0 and below 512")
   with_tool(() => {
     write_file("in", text)
     expect run_command("sweep in") == expected

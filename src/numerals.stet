@@ -10,14 +10,32 @@ import ./powers
 import ./wide { Wide }
 
 pub const capacity = 64
+pub type Count = Int where 0 <= it <= capacity
 pub type Slot = Int where 0 <= it < capacity
 
 // The longest numerals are like -0.0000012345678901234567.
 pub const longest = 25
 pub type Length = Int where 0 <= it <= longest
 
+type HeadSize = Int where 0 <= it <= 7
+
 // `write` may change this many bytes.
 pub const room = 32
+
+pub data Spelled { bytes: [u8; room] = [0; room], size: Length = 0 }
+
+pub fn Spelled.of(numeral: Str) -> Spelled {
+  var bytes = [u8(0); room]
+  bytes[..numeral.size].copy_from(numeral.bytes)
+  Spelled { bytes, size: numeral.size }
+}
+
+pub inline fn Spelled.write(self, edit out: [u8]) -> Length {
+  require out.size == room
+
+  out.copy_from(@bytes)
+  @size
+}
 
 // To use it, set `numbers`, call `spell`, and then `write` each one. A scaled number has 17 digits:
 // a leading one, which may be 0, and 16 more.
@@ -29,6 +47,10 @@ pub type Numerals {
   eights: [u32; 2 * capacity] = [0; 2 * capacity],  // The other digits, as two numbers
   digits: [u8; 16 * capacity + 64] = [0; 16 * capacity + 64],  // The same in ASCII, with padding
   exponents: [Int; capacity] = [0; capacity],  // The power of ten that the lead stands for
+  heads: [u64; capacity] = [0; capacity],  // What comes before those digits, such as "0.001"
+  head_sizes: [HeadSize; capacity] = [0; capacity],
+  sizes: [Length; capacity] = [0; capacity],  // 0 unless the numeral is just a head and digits
+  spares: [Spelled; capacity] = [Spelled {}; capacity],  // The library's numerals for close calls
 }
 
 pub fn Numerals.new() -> Numerals { Numerals {} }
@@ -53,11 +75,30 @@ const rounder = 6755399441055744.0
 
 const lanes = 16
 
-pub simd fn Numerals.spell(edit self) {
+// Spells the first `count` of `numbers`.
+pub fn Numerals.spell(edit self, count: Count) {
+  var doubts = @find_digits()
+  while masks.first_set_bit(doubts) < count {
+    slot = masks.first_set_bit(doubts)
+    @spares[slot] = Spelled.of("{@numbers[slot]}")
+    doubts = masks.clear_first_set_bit(doubts)
+  }
+}
+
+// Returns a mask of the close calls.
+simd fn Numerals.find_digits(edit self) -> u64 {
   for at in 0..capacity { @bits[at] = @numbers[at].bits() }
   for at in 0..capacity { @scales[at] = scales[Int(@bits[at] >> 52)] }
   for row in 0..capacity / lanes { @round(row * lanes) }
   for row in 0..capacity / 8 { @spread(row * 8) }
+  for row in 0..capacity / 8 { @lay_out(row * 8) }
+
+  var doubts: u64 = 0
+  for row in 0..capacity / 16 {
+    doubts |= u64(masks.bitmask_x16(lane => @leads[16 * row + lane] == 0)) << (16 * row)
+  }
+
+  doubts
 }
 
 // Finds the shortest digits of a row of numbers.
@@ -119,21 +160,51 @@ inline fn Numerals.spread(edit self, start: Int) {
   for at in 0..64 { @digits.store_le16(16 * start + 2 * at, pairs[at]) }
 }
 
+const zeros = "0.000000".bytes.load_le64(0)
+
+// Lays out those of eight numerals that are long, and like 0.00123 or 1.23, as most are. In those a
+// lead of 0 is just one of the zeros.
+inline fn Numerals.lay_out(edit self, start: Int) {
+  require 0 <= start <= capacity - 8
+
+  for lane in 0..8 {
+    at = start + lane
+    (lead, exponent) = (@leads[at], @exponents[at])
+    depth = -exponent.clamp(-5, 0)
+
+    // The last digit is this word's highest byte, so the word is least when the digits end in
+    // zeros.
+    last = @digits.load_le64(16 * at + 8)
+    count = if last < 0x3031 << 48 { 14 } else if last < 0x31 << 56 { 15 } else { 16 }
+    is_usual = (lead != 0) & (exponent == -depth) & (last >= 0x30_3031 << 40)
+    @heads[at] = zeros | if depth == 0 { lead } else { lead <<% (8 * depth + 8) }
+    @head_sizes[at] = depth + 2
+    @sizes[at] = if is_usual { depth + 2 + count } else { 0 }
+  }
+}
+
 // Writes a numeral at the start of `out`, and returns its size. What follows it is left untidy.
 pub inline fn Numerals.write(self, slot: Slot, edit out: [u8]) -> Length {
   require out.size == room
 
-  lead = u8.wrap(@leads[slot])
-  if lead == 0 { return write_by_library(@numbers[slot], edit out) }
-
-  skipped = Int(lead == '0')
   digits = @digits[16 * slot..][..17]
+  if @sizes[slot] != 0 {
+    out.store_le64(0, @heads[slot])
+    out[@head_sizes[slot]..][..16].copy_from(digits[..16])
+    return @sizes[slot]
+  }
+
+  (lead, place) = (u8.wrap(@leads[slot]), @exponents[slot])
+  if lead == 0 { return @spares[slot].write(edit out) }
+
+  used = masks.bitmask_x16(k => digits[k] != '0').bit_width()
+  skipped = Int(lead == '0')
   first = if lead == '0' { digits[0] } else { lead }
   others = digits[skipped..][..16]
-  count = masks.bitmask_x16(k => digits[k] != '0').bit_width() - skipped
-  exponent = @exponents[slot] - skipped
+  count = used - skipped
+  exponent = place - skipped
   if -6 <= exponent < 0 {
-    out.store_le64(0, "0.000000".bytes.load_le64(0))
+    out.store_le64(0, zeros)
     out[1 - exponent] = first
     out[2 - exponent..][..16].copy_from(others)
     return 2 - exponent + count
@@ -154,9 +225,3 @@ pub inline fn Numerals.write(self, slot: Slot, edit out: [u8]) -> Length {
 
 // "e-0", "e-1" and so on, as little-endian words.
 const suffixes: [u64; powers.greatest] = tabulate(n => "e-{n}".bytes.load_le64_padded())
-
-fn write_by_library(x: F64, edit out: [u8]) -> Length {
-  text = "{x}"
-  out[..text.size].copy_from(text.bytes)
-  text.size
-}

@@ -5,7 +5,7 @@ fn misspelled(numbers: [F64]) -> List<(F64, Text)> {
   var numerals = Numerals(), wrong = List<(F64, Text)>(), out = [u8(0); room]
   for block in numbers.chunks(capacity) {
     numerals.numbers[..block.size].copy_from(block)
-    numerals.spell()
+    numerals.spell(block.size)
     for slot, x in block {
       size = numerals.write(slot, edit out)
       if out[..size] != "{x}".bytes { wrong.push((x, out[..size].utf8_lossy())) }
@@ -51,6 +51,6 @@ test "zeros, negative numbers and those that aren't finite are spelled alike" {
 test "ordinary numbers aren't left to the library" {
   var numerals = Numerals()
   numerals.numbers = tabulate(k => (6.0 - 9.7 * F64(k)).exp())
-  numerals.spell()
+  numerals.spell(capacity)
   expect numerals.leads.all(lead => lead != 0)
 }

@@ -14,13 +14,16 @@ pub BadLine is Shown {
   }
 }
 
+const whitespace = ascii_set_where(byte => byte.is_space())
+
 // Returns none for a line that's blank or a comment. Spaces, tabs or a comma part the numbers.
 pub fn parse_line(line: [u8], number: Int) -> Point? {
   content = line.cut('#').0.trim()
   if content.is_empty() { return none }
 
-  fields = if content.has(',') { content.split(',').list() } else { content.words().list() }
-  [some(u), some(r_over_b)] = fields.map(field => field.trim().to_float())[..]
+  // A third field stays in the second, which then isn't a number.
+  (first, second) = if content.has(',') { content.cut(',') } else { content.cut_in(whitespace) }
+  (some(u), some(r_over_b)) = (first.trim().to_float(), (second else []).trim().to_float())
     else fail BadLine { number, reason: :not_two_numbers }
 
   grid.point(u, r_over_b) catch problem { fail BadLine { number, reason: :outside(problem) } }

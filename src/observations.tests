@@ -35,6 +35,12 @@ test "any bytes are parsed as the plain version parses them" (text: List<u8>) {
   expect is_plain(text)
 }
 
+test "any byte between or around two numbers is treated alike" {
+  byte = [u8(each(0..256))]
+  expect is_plain(concat(["1", byte, "2"])) and is_plain(concat([byte, "1 2"]))
+  expect is_plain(concat(["1,", byte, "2"])) and is_plain(concat(["1 2", byte, "3"]))
+}
+
 test "pumping tests are parsed alike" {
   var text = ""
   for point in drawdown.sweeps().flatten() { text.add("{point.u} {point.r_over_b}\n") }

@@ -19,7 +19,7 @@ pub fn print_values(path: Path?) {
   }
 }
 
-const piece_size = 128 * 1024
+const piece_size = 256 * 1024
 
 // A small file isn't worth it, and those in /proc and /sys don't have the size that they report.
 fn can_read_twice(input: io.Stat) -> Bool {

@@ -237,7 +237,9 @@ pub simd fn line_starts(text: [u8]) -> List<Size> {
   var starts = List<Size>.filled(text.size / 32 + 72, 0), count: Size = 1, at: Size = 0
   while at + 64 <= text.size {
     if count + 64 > starts.size { starts.grow_by(starts.size, 0) }
-    var newlines = masks.bitmask_x64(k => text[at + k] == '\n')
+    var row = [u8(0); 64]
+    for k in 0..64 { row[k] = text[at + k] }
+    var newlines = masks.bitmask_x64(k => row[k] == '\n')
     edit found = starts[count..][..64]
     total = newlines.count_ones()
 
