@@ -34,32 +34,40 @@ pub data Parsed { points: List<Point>, line_count: Size }
 
 // The lines are numbered from 1. The last needn't have a newline.
 pub fn parse(text: [u8]) -> Parsed {
-  starts = runs.line_starts(text)
-  var points = List<Point>(), block = runs.Block()
-  points.reserve(starts.size)
-  each_run(text, starts, (point, ending, rest) => {
+  bounds = runs.line_bounds(text)
+  var points = List<Point>(), block = runs.Block(), done: Size = 0
+  points.reserve(bounds.size)
+  while done < bounds.size - 1 {
+    done += 1
+    point = parse_line(line_of(text, bounds, done), done) else continue
     points.push(point)
-    block.read_run(text, rest, ending else return 0, point.r_over_b, edit points)
-  })
+    ending = ending_after(text, bounds, done) else continue
+    done += block.read_run(text, bounds[done..], ending, point.r_over_b, edit points)
+  }
 
-  Parsed { points, line_count: starts.size }
+  Parsed { points, line_count: done }
 }
 
 // Fails as `parse` does, but is quicker, as it only returns the number of lines.
 pub fn check(text: [u8]) -> Size {
-  starts = runs.line_starts(text)
-  each_run(text, starts, (_, ending, rest) => runs.count_good(text, rest, ending else return 0))
-  starts.size
+  bounds = runs.line_bounds(text)
+  var done: Size = 0
+  while done < bounds.size - 1 {
+    done += 1
+    if parse_line(line_of(text, bounds, done), done) is none { continue }
+    ending = ending_after(text, bounds, done) else continue
+    done += runs.count_good(text, bounds[done..], ending)
+  }
+
+  done
 }
 
-// Passes `follow` an observation, its line's ending and the starts of the later lines. It returns
-// how many of those it has dealt with, and the parsing goes on after them.
-inline fn each_run(text: [u8], starts: [Size], follow: fn(Point, runs.Ending?, [Size]) -> Size) {
-  var done: Size = 0
-  while done < starts.size {
-    line = text[starts[done]..starts.get(done + 1) else text.size]
-    done += 1
-    point = parse_line(line, done) else continue
-    done += follow(point, runs.ending_of(line), starts[done..])
-  }
+fn line_of(text: [u8], bounds: [Size], number: Size) -> [u8] {
+  text[bounds[number - 1]..bounds[number]]
+}
+
+// The ending of the run that follows an observation's line, if one does.
+fn ending_after(text: [u8], bounds: [Size], number: Size) -> runs.Ending? {
+  if number == bounds.size - 1 { return none }
+  runs.shared_ending(line_of(text, bounds, number), line_of(text, bounds, number + 1))
 }

@@ -7,33 +7,38 @@ import ./grid { Point }
 import ./powers
 import ./wide { Wide }
 
+// A numeral and an ending may each have this many bytes.
 const width = 32
-
-// All that follows u on a line, up to and including the newline.
-// The mask has a bit for each of its bytes.
-pub type Ending { bytes: [u8; width], mask: u32 }
 type EndingSize = Int where 1 <= it <= width
+
+// All that follows u on a line, up to and including the newline. It's kept as a pattern for the 64
+// bytes that a line ends with, which are digits and then the ending. A byte matches if it's above
+// `least` by no more than `slack`.
+pub type Ending { least: [u8; 2 * width], slack: [u8; 2 * width], size: EndingSize }
 
 const numeral_bytes = ascii_set("0123456789.eE+-")
 const separators = ascii_set(" \t,")
 
-// The line has to be one that holds an observation. Then so does any numeral with the same ending,
-// and its r/B is the same.
-pub fn ending_of(line: [u8]) -> Ending? {
+// Returns the ending that two lines share. The first has to hold an observation. Then so does any
+// numeral with the same ending, and its r/B is the same.
+pub fn shared_ending(line: [u8], next: [u8]) -> Ending? {
   start = line.skip(0, numeral_bytes)
   size = try EndingSize.of(line.size - start)
-  if start == 0 or not separators.has(line[start]) or line[line.size - 1] != '\n' { return none }
+  if start == 0 or not separators.has(line[start]) or not next.ends_with(line[start..]) {
+    return none
+  }
 
-  var bytes = [u8(0); width]
-  bytes[..size].copy_from(line[start..])
-  Ending { bytes, mask: u32.max_value() >> (width - size) }
+  var least = [u8('0'); 2 * width], slack = [u8(9); 2 * width]
+  least[2 * width - size..].copy_from(line[start..])
+  slack[2 * width - size..].fill(0)
+  Ending { least, slack, size }
 }
 
 // A numeral's digits are padded with zeros to this many, and read as an integer.
 const most_digits = 24
 
 // A line is only looked at if the text has this many bytes from its start.
-const window_size = 80
+const window_size = 40
 
 const capacity = 64
 const lanes = 16
@@ -48,18 +53,19 @@ pub type Block {
 
 pub fn Block.new() -> Block { Block {} }
 
-// Adds a point for each line of a run, and returns their number. The lines begin at `starts`.
+// Adds a point for each line of a run, and returns their number. The lines lie between `bounds`.
 pub fn Block.read_run(
   edit self,
   text: [u8],
-  starts: [Size],
+  bounds: [Size],
   ending: Ending,
   r_over_b: F64,
   edit points: List<Point>,
 ) -> Size {
   var total: Size = 0
-  for some_starts in starts.chunks(capacity) {
-    count = @convert(@scan(text, some_starts, ending), r_over_b, edit points)
+  for first in 0..bounds.size by capacity {
+    scanned = @scan(text, bounds[first..].first_items(capacity + 1), ending)
+    count = @convert(scanned, r_over_b, edit points)
     total += count
     if count < capacity { break }
   }
@@ -67,89 +73,108 @@ pub fn Block.read_run(
   total
 }
 
-// 32 bytes of all ones, and then 32 of zeros. A slice of it picks out the start of a row.
-const stencil: [u8; 2 * width] = tabulate(k => if k < width { 0xff } else { 0 })
+// What comes before a line's ending. `marks` has a bit for each byte of it that isn't a digit, and
+// for each byte of the ending that's wrong.
+data Numeral { size: NumeralSize, marks: u64 }
+type NumeralSize = Int where 1 <= it <= width
+
+inline fn Ending.numeral_of(self, text: [u8], start: Size, end: Size) -> Numeral? {
+  size = try NumeralSize.of(end - start - @size)
+  if end < 2 * width or start > text.size - window_size { return none }
+
+  last = text[end - 2 * width..end]
+  var row = [u8(0); 2 * width]
+  for k in 0..2 * width { row[k] = last[k] -% @least[k] }
+  Numeral { size, marks: masks.bitmask_x64(k => row[k] > @slack[k]) >> (2 * width - size - @size) }
+}
+
+// Is it like 0.0123, as most are?
+inline fn Numeral.is_usual(self, window: [u8]) -> Bool {
+  require window.size == window_size
+
+  @marks == 2 and window[1] == '.' and 2 <= @size <= most_digits + 1
+}
 
 // A numeral has `count` digits, `whole` of them before its point. Its value is those digits, padded
 // to `most_digits`, times 10^exponent.
 data Shape { whole: DigitCount, count: DigitCount, exponent: powers.Exponent }
 type DigitCount = Int where 0 <= it <= most_digits
 
-// Returns none unless the window begins with a numeral and then the ending.
-inline fn shape_of(window: [u8], ending: Ending) -> Shape? {
+// Returns none unless the numeral is digits, with or without a point and an exponent.
+inline fn Numeral.shape(self, window: [u8]) -> Shape? {
   require window.size == window_size
 
-  marks = ~masks.bitmask_x32(k => window[k].is_digit())
+  if @marks >> @size != 0 { return none }
 
-  // Most numerals are like 0.0123.
-  if marks & 3 == 2 and window[1] == '.' {
-    end = (marks & ~3).trailing_zeros()
-    if end <= most_digits + 1 and ending.is_at(window, end) {
-      return Shape { whole: 1, count: end - 1, exponent: 1 - most_digits }
-    }
-  }
-
-  whole = marks.trailing_zeros()
+  stops = @marks | (1 << @size)
+  whole = try DigitCount.of(stops.trailing_zeros())
   has_point = window[whole] == '.'
-  var end = (if has_point { marks & (marks -% 1) } else { marks }).trailing_zeros()
-  count = end - Int(has_point)
-  if not (1 <= count <= most_digits and whole <= most_digits) { return none }
+  end = if has_point { masks.clear_first_set_bit(stops).trailing_zeros() } else { whole }
+  count = try DigitCount.of(end - Int(has_point))
+  if count == 0 { return none }
+  if end == @size { return Shape { whole, count, exponent: whole - most_digits } }
+  if window[end] | 0x20 != 'e' { return none }
 
-  var exponent: powers.Exponent = whole - most_digits
-  if window[end] | 0x20 == 'e' {
-    (written, size) = try read_exponent(window[end + 1..][..4])
-    exponent = try powers.Exponent.of(exponent + written)
-    end += 1 + size
-  }
-
-  if ending.is_at(window, end) { Shape { whole, count, exponent } } else { none }
-}
-
-inline fn Ending.is_at(self, window: [u8], at: Int) -> Bool {
-  require 0 <= at <= window.size - width
-
-  ~masks.bitmask_x32(k => window[at + k] == @bytes[k]) & @mask == 0
+  (written, size) = try read_exponent(window[end + 1..][..4])
+  if end + 1 + size != @size { return none }
+  Shape { whole, count, exponent: try powers.Exponent.of(whole - most_digits + written) }
 }
 
 // Returns the number of lines in a run that are sure to be good, without working out their values.
-pub simd fn count_good(text: [u8], starts: [Size], ending: Ending) -> Size {
-  for number, start in starts {
-    if start > text.size - window_size { return number }
+pub simd fn count_good(text: [u8], bounds: [Size], ending: Ending) -> Size {
+  require bounds.size > 0
 
-    window = text[start..][..window_size]
-    shape = shape_of(window, ending) else return number
+  for number in 0..bounds.size - 1 {
+    numeral = ending.numeral_of(text, bounds[number], bounds[number + 1]) else return number
+    window = text[bounds[number]..][..window_size]
+    if numeral.is_usual(window) and window[numeral.size - 1] > '0' { continue }
 
-    first_nonzero = masks.bitmask_x32(k => i8.wrap(window[k]) > '0').trailing_zeros()
-    is_positive = first_nonzero < shape.count + Int(shape.whole < shape.count)
-    magnitude = shape.exponent + most_digits
-    if not (is_positive and (magnitude <= 2 or is_below_500(window, shape))) { return number }
+    shape = numeral.shape(window) else return number
+    if not shape.is_in_domain(window) { return number }
   }
 
-  starts.size
+  bounds.size - 1
 }
 
-inline fn is_below_500(window: [u8], shape: Shape) -> Bool {
-  shape.exponent + most_digits == 3 and window[0].is_digit() and window[0] < '5'
+// Is the number above 0 and below 500?
+inline fn Shape.is_in_domain(self, window: [u8]) -> Bool {
+  require window.size == window_size
+
+  first_nonzero = masks.bitmask_x32(k => i8.wrap(window[k]) > '0').trailing_zeros()
+  magnitude = @exponent + most_digits
+  first_nonzero < @count + Int(@whole < @count)
+    and (magnitude <= 2 or (magnitude == 3 and '0' <= window[0] < '5'))
 }
+
+// 32 bytes that keep a digit's value, and then 32 that keep nothing. A slice of it picks out the
+// digits at the start of a row.
+const stencil: [u8; 2 * width] = tabulate(k => if k < width { 0xf } else { 0 })
 
 // Takes lines apart until one doesn't fit, and returns their number.
-simd fn Block.scan(edit self, text: [u8], starts: [Size], ending: Ending) -> Count {
-  require starts.size <= capacity
+simd fn Block.scan(edit self, text: [u8], bounds: [Size], ending: Ending) -> Count {
+  require 1 <= bounds.size <= capacity + 1
 
-  for slot, start in starts {
-    if start > text.size - window_size { return slot }
+  for slot in 0..bounds.size - 1 {
+    numeral = ending.numeral_of(text, bounds[slot], bounds[slot + 1]) else return slot
+    window = text[bounds[slot]..][..window_size]
+    edit digits = @digits[width * slot..][..width]
+    if numeral.is_usual(window) {
+      counted = stencil[width - (numeral.size - 1)..][..width]
+      for k in 0..width { digits[k] = window[k + 1] & counted[k] }
+      digits[0] = window[0] & 0xf
+      @scales[slot] = powers.of_ten(1 - most_digits)
+    } else {
+      Shape { whole, count, exponent } = numeral.shape(window) else return slot
+      (before, counted) = (stencil[width - whole..][..width], stencil[width - count..][..width])
+      for k in 0..width {
+        digits[k] = ((window[k] & before[k]) | (window[k + 1] & ~before[k])) & counted[k]
+      }
 
-    window = text[start..][..window_size]
-    Shape { whole, count, exponent } = shape_of(window, ending) else return slot
-    @scales[slot] = powers.of_ten(exponent)
-    (is_whole, is_digit) = (stencil[width - whole..][..width], stencil[width - count..][..width])
-    for k in 0..width {
-      digit = (window[k] & is_whole[k]) | (window[k + 1] & ~is_whole[k])
-      @digits[width * slot + k] = digit & is_digit[k] & 0xf
+      @scales[slot] = powers.of_ten(exponent)
     }
   }
 
-  starts.size
+  bounds.size - 1
 }
 
 // Reads a sign, if there is one, and up to three digits. Returns the number and its size in bytes.
@@ -232,15 +257,15 @@ inline fn Block.convert_row(edit self, start: Int) -> Int {
     .trailing_zeros()
 }
 
-// Where each line begins.
-pub simd fn line_starts(text: [u8]) -> List<Size> {
-  var starts = List<Size>.filled(text.size / 32 + 72, 0), count: Size = 1, at: Size = 0
+// Where each line begins, and then where the last one ends.
+pub simd fn line_bounds(text: [u8]) -> List<Size> {
+  var bounds = List<Size>.filled(text.size / 32 + 72, 0), count: Size = 1, at: Size = 0
   while at + 64 <= text.size {
-    if count + 64 > starts.size { starts.grow_by(starts.size, 0) }
+    if count + 64 > bounds.size { bounds.grow_by(bounds.size, 0) }
     var row = [u8(0); 64]
     for k in 0..64 { row[k] = text[at + k] }
     var newlines = masks.bitmask_x64(k => row[k] == '\n')
-    edit found = starts[count..][..64]
+    edit found = bounds[count..][..64]
     total = newlines.count_ones()
 
     // The first two are stored whether they're there or not, since that's quicker than asking.
@@ -258,11 +283,11 @@ pub simd fn line_starts(text: [u8]) -> List<Size> {
     at += 64
   }
 
-  starts.truncate(count)
+  bounds.truncate(count)
   for k in at..text.size {
-    if text[k] == '\n' { starts.push(k + 1) }
+    if text[k] == '\n' { bounds.push(k + 1) }
   }
 
-  if starts.last() == text.size { starts.pop() }
-  starts
+  if bounds.last() != text.size { bounds.push(text.size) }
+  bounds
 }
