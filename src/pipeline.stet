@@ -31,7 +31,8 @@ fn can_read_twice(input: io.Stat) -> Bool {
 }
 
 fn print_held(take reader: io.Reader) {
-  print_in_order(hold(reader), piece => results(piece.points()))
+  held = read_all(reader, points => [Packed(points)])
+  print_in_order(held, piece => results(piece.points()))
 }
 
 // Between the two readings, only a checksum of each piece is kept.
@@ -51,7 +52,7 @@ fn print_reading_twice(file: Sliced) {
 fn check(file: Sliced, start: Size) -> Outcome<Checked> {
   file.with_piece(start, text => {
     line_count = observations.check(text) catch line { return :bad(line) }
-    :good(line_count, Checked { start, checksum: pieces.checksum(text) })
+    :good(line_count, [Checked { start, checksum: pieces.checksum(text) }])
   })
 }
 
@@ -65,49 +66,52 @@ fn reread(file: Sliced, piece: Checked) -> List<u8> {
 }
 
 pub fn read_points(path: Path?) -> List<Point> {
-  var points = List<Point>()
-  for piece in take hold(io.reader_or_stdin(path)) { points.append(piece.points()) }
-  points
+  read_all(io.reader_or_stdin(path), points => points.list())
 }
 
 fn results(points: [Point]) -> List<u8> { listing.text(points, sweep.values(points)) }
 
 // What came of a piece. It can't know how many lines precede it, so it numbers its own from 1.
-type Outcome<T> = good(line_count: Size, T) | bad(BadLine)
+type Outcome<T> = good(line_count: Size, kept: List<T>) | bad(BadLine)
 
 // What came of the first pieces of a sweep, which are all good.
 type Progress<T> { line_count: Size = 0, kept: List<T> = [] }
 
 fn Progress.add(edit self, take outcome: Outcome<T>) {
   match take outcome {
-    :good(line_count, item) => {
+    :good(line_count, kept) => {
       @line_count += line_count
-      @kept.push(item)
+      @kept.append(kept)
     }
     :bad(line) => fail BadLine { ..line, number: @line_count + line.number }
   }
 }
 
-fn hold(take reader: io.Reader) -> List<Packed> {
-  var stream = Stream(reader), progress = Progress<Packed> {}
+// Reads the input once, and returns all that `keep` makes of each piece's points.
+inline fn read_all<T: Copy + Owned>(
+  take reader: io.Reader,
+  keep: concurrent fn([Point]) -> List<T>,
+) -> List<T> {
+  var stream = Stream(reader), progress = Progress<T> {}
 
   // Starting the cores takes longer than a small sweep does.
-  if stream.next() is some(text) { progress.add(pack(text)) }
+  if stream.next() is some(text) { progress.add(parse(text, keep)) }
   if stream.has_ended() { return progress.kept }
 
-  cores.fold_stream(
+  (finished, _) = cores.fold_stream(
     stream,
     Stream.next,
     :in_order,
     progress,
-    text => pack(text),
+    text => parse(text, keep),
     Progress.add,
-  ).0.kept
+  )
+  finished.kept
 }
 
-fn pack(text: [u8]) -> Outcome<Packed> {
+fn parse<T: Owned>(text: [u8], keep: fn([Point]) -> List<T>) -> Outcome<T> {
   parsed = observations.parse(text) catch line { return :bad(line) }
-  :good(parsed.line_count, Packed(parsed.points))
+  :good(parsed.line_count, keep(parsed.points))
 }
 
 inline fn print_in_order<T, E: Copy>(

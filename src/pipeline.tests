@@ -6,9 +6,9 @@ with Fs, Disk, FileInfo, FileControl = FakeDisk.new()
 fn reread_after(change: fn(io.File) fails io.Error) -> Text {
   io.save("in", "40 0\n40 0\n")
   file = Sliced(io.open("in"), piece_size)
-  :good(_, piece) = check(file, 0) else panic("the sweep is good")
+  :good(_, kept) = check(file, 0) else panic("the sweep is good")
   change(io.open_to_write("in"))
-  reread(file, piece).utf8_lossy()
+  reread(file, kept[0]).utf8_lossy()
 }
 
 test "a file that's rewritten after its check isn't printed" {

@@ -4,8 +4,8 @@ import masks
 import ./asymptotic
 import ./grid { Branch, Point }
 import ./mirror { Steady }
-import ./rows { Row }
 import ./quadrature
+import ./rows { Row }
 import ./series
 import ./well
 
@@ -79,8 +79,9 @@ pub fn values(points: [Point]) -> List<F64> {
 
   var out = List.filled(points.size, 0.0)
   for Batch { branch, start, end } in split(points) {
-    if end - start == 1 {
-      out[start] = well.value_by(branch, points[start])  // This is quicker than a whole row.
+    if end - start <= 2 {
+      // This is quicker than a whole row.
+      for at in start..end { out[at] = well.value_by(branch, points[at]) }
     } else {
       fill(branch, points[start..end], edit out[start..end])
     }

@@ -45,3 +45,16 @@ cp in moving
 [ "$(cat code)" -eq 2 ]
 grep -q changed err
 head -c "$(wc -c < partial)" out | cmp - partial
+
+# Numbers at full precision have to be read as the plain parser reads them. It gets every line that
+# begins with a space.
+awk 'BEGIN {
+  for (well = 0; well < 300; well++)
+    for (i = 0; i < 1000; i++)
+      printf "%.17g %.17g\n", 511.99 * exp(-i / 79 - well / 23), 20 * exp(-well / 30)
+}' > precise
+"$PROGRAM" sweep precise > out
+sed 's/^/ /' precise | "$PROGRAM" sweep | cmp - out
+
+# Each u and r/B has to be printed as the number that was read.
+paste -d ' ' precise out | awk '$1 + 0 != $3 + 0 || $2 + 0 != $4 + 0 { print; exit 1 }'
