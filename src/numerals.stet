@@ -22,6 +22,7 @@ type HeadSize = Int where 0 <= it <= 7
 // `write` may change this many bytes.
 pub const room = 32
 
+// A finished numeral, padded so that it can be copied as one vector.
 pub data Spelled { bytes: [u8; room] = [0; room], size: Length = 0 }
 
 pub fn Spelled.of(numeral: Str) -> Spelled {
@@ -47,7 +48,7 @@ pub type Numerals {
   eights: [u32; 2 * capacity] = [0; 2 * capacity],  // The other digits, as two numbers
   digits: [u8; 16 * capacity + 64] = [0; 16 * capacity + 64],  // The same in ASCII, with padding
   exponents: [Int; capacity] = [0; capacity],  // The power of ten that the lead stands for
-  heads: [u64; capacity] = [0; capacity],  // What comes before those digits, such as "0.001"
+  heads: [u64; capacity] = [0; capacity],  // What precedes the other digits, such as "0.001"
   head_sizes: [HeadSize; capacity] = [0; capacity],
   sizes: [Length; capacity] = [0; capacity],  // 0 unless the numeral is just a head and digits
   spares: [Spelled; capacity] = [Spelled {}; capacity],  // The library's numerals for close calls
@@ -108,19 +109,25 @@ inline fn Numerals.round(edit self, start: Int) {
   for lane in 0..lanes {
     at = start + lane
     (x, bits, scale) = (@numbers[at], @bits[at], @scales[at])
+
+    // The scaled number is `top` times 10^8, plus `rest`, which may be negative.
     product = x * scale.high
     remainder = x.mul_add(scale.low, x.mul_add(scale.high, -product))
     top = product.mul_add(1e-8, rounder)
     rest = (top - rounder).mul_add(-1e8, product) + remainder
+
+    // `slack` is how far the nearest multiple of 10 lies inside half of the gap.
     tens = rest.mul_add(0.1, rounder) - rounder
     unit = rest + rounder
     power_of_two = F64.from_bits(bits & (0x7ff << 52))
     slack =
       (power_of_two * scale.high).mul_add(F64.epsilon() / 2.0, -tens.mul_add(-10.0, rest).abs())
     chosen = if slack > 0.0 { tens.mul_add(10.0, rounder) } else { unit }
+
+    // These are its first nine digits and its last eight, once `rest` has borrowed what it needs.
     nine = (if chosen < rounder { top - 1.0 } else { top }).bits()
     last = (if chosen < rounder { chosen + 1e8 } else { chosen }).bits()
-    lead = ((nine & 0xffff_ffff) * 1_441_151_881) >> 57
+    lead = ((nine & 0xffff_ffff) * 1_441_151_881) >> 57  // This divides by 10^8.
     @eights[2 * at] = u32.wrap(nine -% lead * 100_000_000)
     @eights[2 * at + 1] = u32.wrap(last)
 
@@ -133,7 +140,8 @@ inline fn Numerals.round(edit self, start: Int) {
   }
 }
 
-// Spreads eight numbers' digits out, one to a byte.
+// Spreads eight numbers' digits out, one to a byte. Multiplying and shifting divides by 10,000, 100
+// and 10 in turn, in fewer instructions than the compiler's own divisions take.
 inline fn Numerals.spread(edit self, start: Int) {
   require 0 <= start <= capacity - 8
 
@@ -154,7 +162,7 @@ inline fn Numerals.spread(edit self, start: Int) {
   var pairs = [u16(0); 64]
   for at in 0..64 {
     upper = u16((u32(twos[at]) * 6554) >> 16)
-    pairs[at] = ((twos[at] <<% 8) -% upper *% 2559) | 0x3030
+    pairs[at] = ((twos[at] <<% 8) -% upper *% (10 * 256 - 1)) | 0x3030  // The tens come first.
   }
 
   for at in 0..64 { @digits.store_le16(16 * start + 2 * at, pairs[at]) }
