@@ -4,6 +4,9 @@
 - **What is the supported domain?** The spec doesn't say. Here it's 0 < u < 512 and 0 ≤ r/B < 512,
   which is the largest square of whole cells in which W never underflows a double (it stays above
   1e-281). A point outside it is refused, since an answer of 0 would have no bounded relative error.
+- **May a file change while its sweep is printed?** The spec doesn't say. Here it mustn't be
+  rewritten until the run ends, since a file of over 256 KB is read twice to save memory. To have it
+  read just once, pipe it in.
 - **What is the stated relative error?** The spec gives no number. Here it's 1e-12.
 
 ## Rules that must always hold
@@ -19,7 +22,10 @@
 
 ## Other rules
 - A batch is as long as it can be: it only ends where the branch changes. A sweep is never sorted,
-  so one that returns to a branch starts a new batch.
+  so one that returns to a branch starts a new batch. Those are the batches that `batches` prints.
+  `sweep` also ends one with each piece of its input, which changes no value.
 - A point on a seam belongs to the cell above it.
 - A sweep with a bad line prints no values, and the message names the first such line.
+- If a file is rewritten or shortened between its two readings, the output stops before the first
+  piece that differs, and the exit code is 2. Lines that are added after it's opened are left out.
 - A number that's too small for a double is read as 0.

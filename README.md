@@ -26,20 +26,33 @@ Build it with `stet build -o tmp/leaky`.
     tmp/leaky batches tmp/well.txt    # "1 1 quadrature" and "2 3 series"
 
 A sweep comes from a file or standard input. Each line has u and r/B, parted by spaces, tabs or a
-comma. Blank lines are skipped, and `#` starts a comment. Batches run in vector registers, so a
-sweep is quickest in order of time: about 20 ns an observation on a recent Xeon, against 60 ns for
-single calls.
+comma. Blank lines are skipped, and `#` starts a comment.
 
 The exit code is 1 if a seam's error is above the stated one, and 2 if the input is bad, or can't be
 read, or the output can't be written.
+
+## Speed
+A sweep is cut into pieces, which are parsed, evaluated and printed on all cores, in vector
+registers. It's quickest with each well's readings together and in order of time. On four cores of a
+recent Xeon, 10 million such lines (400 MB) take:
+
+| Input | Output | Time | Memory |
+|-|-|-|-|
+| A file | /dev/null | 0.18 s | 15 MB |
+| A file | A file or a pipe | 0.24 s | 15 MB |
+| A pipe | /dev/null | 0.3 s | 105 MB |
+
+Nothing is printed until every line has been checked. So a large file is read twice, and the
+observations from a pipe are held in memory. `STET_CORES` limits the number of cores.
 
 ## How far to trust it
 **Proved:**
 - A point is accepted, unchanged, exactly when it's in the domain above.
 - Every cell has exactly one branch, and every point gets the branch that the table above gives it.
-- Each batch lies within one branch, and together the batches cover every observation exactly once,
-  in its original order.
-- A sweep has as many values as observations. That they're the right ones is only tested.
+- Each batch lies within one branch, and together the batches cover every observation that was
+  split exactly once, in its original order. `sweep` splits a piece of its input at a time. That the
+  pieces make up the input, and come out in order, is only tested.
+- A piece has as many values as observations. That they're the right ones is only tested.
 
 **Only tested:**
 - The error bound. It's compared with the reference at every cell's corners, at points inside the
@@ -47,6 +60,9 @@ read, or the output can't be written.
 - The reference itself, a double-double integration that agrees with mpmath to 24 digits at 18 points.
 - At r/B = 0, W is the Theis well function to the same relative error, in every power of 2 of u.
 - An observation has exactly the same value in any sweep as it has by itself.
-- Reading sweeps, finding the seams, and printing the reports.
+- Reading and printing sweeps. The vector code is compared with plain versions that use the
+  library's conversions, on real, generated and damaged input.
+- Finding the seams, and printing the reports.
 
-**Checked at run time:** `seams` and the whole report measure the seams again on your machine.
+**Checked at run time:** `seams` and the whole report measure the seams again on your machine. The
+second reading of a file is compared with the first, by a checksum of each piece.
