@@ -1,4 +1,5 @@
 // Cuts the input into pieces of whole lines, which can be parsed independently.
+import crc
 import io
 
 const byte_order_mark: [u8; 3] = [0xef, 0xbb, 0xbf]
@@ -75,23 +76,5 @@ fn Sliced.read(self, at: Size, size: Size) -> List<u8> {
 
 pub fn Sliced.changed(self) -> io.Error { @file.error(:changed) }
 
-// Tells one version of a piece from another, unless they were made to collide. It's Fletcher's
-// checksum in each of eight lanes.
-pub simd fn checksum(text: [u8]) -> u64 {
-  var sums = [u64(0); 8], weighted = [u64(0); 8], at: Size = 0
-  while at + 64 <= text.size {
-    for lane in 0..8 {
-      sums[lane] = sums[lane] +% text.load_le64(at + 8 * lane)
-      weighted[lane] = weighted[lane].rotate_left(1) +% sums[lane]
-    }
-
-    at += 64
-  }
-
-  var total = u64(text.size)
-  for byte in text[at..] { total = mix(total, byte) }
-  for lane in 0..8 { total = mix(mix(total, sums[lane]), weighted[lane]) }
-  total
-}
-
-fn mix(total: u64, word: u64) -> u64 { ((total ^ word) *% 0x9e37_79b9_7f4a_7c15).rotate_left(29) }
+// Tells one version of a piece from another, unless they were made to collide.
+pub fn checksum(text: [u8]) -> u64 { crc.crc64(0, text) }

@@ -34,3 +34,15 @@ test "a checksum notices a changed byte, and lines that have changed places" (at
   expect checksum(changed) != checksum(text)
   expect checksum(swapped.join("")) != checksum(text)
 }
+
+// Fletcher's checksum, which was used before, missed some of these.
+test "a checksum notices lines that have changed places, however far apart they are" {
+  lines = List.filled_by(1024, k => "{(0.1 + F64(k) * 1e-5).to_fixed(7)} 0.125\n")
+  text = lines.join("").into_bytes()
+  (original, distance) = (checksum(text), 16 * each(4, 64, 256, 512))
+  for at in 0..text.size - distance by 16 {
+    var swapped = copy text
+    for k in at..at + 16 { swapped.swap(k, k + distance) }
+    expect checksum(swapped) != original
+  }
+}
