@@ -5,7 +5,7 @@ with Fs, Disk, FileInfo, FileControl = FakeDisk.new()
 fn slice_up(text: [u8], piece_size: PieceSize) -> List<List<u8>> {
   io.save("in", text)
   file = Sliced(io.open("in"), piece_size)
-  file.starts().map(start => file.with_piece(start, piece => copy piece))
+  file.starts().map(start => copy file.piece(start).text())
 }
 
 test "a file's pieces are whole lines, and make up the file" (

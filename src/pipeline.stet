@@ -50,19 +50,18 @@ fn print_reading_twice(file: Sliced) {
 }
 
 fn check(file: Sliced, start: Size) -> Outcome<Checked> {
-  file.with_piece(start, text => {
-    line_count = observations.check(text) catch line { return :bad(line) }
-    :good(line_count, [Checked { start, checksum: pieces.checksum(text) }])
-  })
+  piece = file.piece(start)
+  line_count = observations.check(piece.text()) catch line { return :bad(line) }
+  :good(line_count, [Checked { start, checksum: pieces.checksum(piece.text()) }])
 }
 
-fn reread(file: Sliced, piece: Checked) -> List<u8> {
-  parsed = file.with_piece(piece.start, text => {
-    if pieces.checksum(text) != piece.checksum { fail file.changed() }
-    observations.parse(text) catch _ { fail file.changed() }
-  })
+fn reread(file: Sliced, checked: Checked) -> List<u8> { results(reread_points(file, checked)) }
 
-  results(parsed.points)
+fn reread_points(file: Sliced, checked: Checked) -> List<Point> {
+  piece = file.piece(checked.start)
+  if pieces.checksum(piece.text()) != checked.checksum { fail file.changed() }
+  parsed = observations.parse(piece.text()) catch _ { fail file.changed() }
+  parsed.points
 }
 
 pub fn read_points(path: Path?) -> List<Point> {
