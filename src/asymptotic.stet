@@ -11,6 +11,8 @@ import ./elementary { exp, tabulate }
 import ./mirror { Steady }
 import ./rows { Row }
 
+part scalar/asymptotic
+
 // The expansion diverges. Its terms are least about here when b is 32, the least that it's given.
 const terms = 30
 
@@ -20,21 +22,44 @@ const largest_excess = 64.0
 
 // Evaluates n points side by side. No lane affects another's value.
 pub inline fn values<n>(row: Row<n>, edit steady: Steady) -> [F64; n] {
-  var v = [0.0; n], root_a = [0.0; n], root_b = [0.0; n], out = [0.0; n]
+  proved require row.is_sound() and is_own(steady)
+  claim is_own(steady)
+  claim every lane in 0..n {
+    identical(result[lane], scalar_value(row.u[lane], row.r_over_b[lane], row.v[lane]))
+  }
+
+  steady.reflect(
+    row,
+    tails(row),
+    lane => row.u[lane] < limit(row.r_over_b[lane], row.v[lane]),
+    () => wholes(row.r_over_b),
+  )
+}
+
+inline fn limit(r_over_b: F64, v: F64) -> F64 { min(v, r_over_b + largest_excess) }
+
+// W, with the greater of u and v in the place of u.
+inline fn tails<n>(row: Row<n>) -> [F64; n] {
+  claim every lane in 0..n {
+    identical(result[lane], scalar_tail(row.u[lane], limit(row.r_over_b[lane], row.v[lane])))
+  }
+
+  var v = [0.0; n], root_a = [0.0; n], root_b = [0.0; n]
   for lane in 0..n {
-    v[lane] = min(row.v[lane], row.r_over_b[lane] + largest_excess)
+    v[lane] = limit(row.r_over_b[lane], row.v[lane])
     root_a[lane] = (row.u[lane].sqrt() - v[lane].sqrt()).abs()
     root_b[lane] = row.u[lane].sqrt() + v[lane].sqrt()
   }
 
-  tails = expansions(root_a, root_b)
-  for lane in 0..n { out[lane] = exp(-(row.u[lane] + v[lane])) * tails[lane] }
-
-  steady.reflect(row, out, lane => row.u[lane] < v[lane], () => wholes(row.r_over_b))
+  var out = expansions(root_a, root_b)
+  for lane in 0..n { out[lane] = exp(-(row.u[lane] + v[lane])) * out[lane] }
+  out
 }
 
 // 2 K0(r/B).
 inline fn wholes<n>(r_over_b: [F64; n]) -> [F64; n] {
+  claim every lane in 0..n { identical(result[lane], scalar_whole(r_over_b[lane])) }
+
   var root_b = [0.0; n]
   for lane in 0..n { root_b[lane] = (2.0 * r_over_b[lane]).sqrt() }
   var out = expansions([0.0; n], root_b)
@@ -54,6 +79,10 @@ fn binomial(n: Int) -> F64 {
 // The integral above. Its kth term has the moment of exp(-w) (w / b)^k / sqrt(w + a). The moments'
 // recurrence multiplies an error by a / b at each step, and that's never more than 1.
 inline fn expansions<n>(root_a: [F64; n], root_b: [F64; n]) -> [F64; n] {
+  claim every lane in 0..n {
+    identical(result[lane], scalar_expansion(root_a[lane], root_b[lane]))
+  }
+
   var earlier = scaled_gaussian_tails(root_a)
   var inverse_b = [0.0; n], ratio = [0.0; n], moment = [0.0; n], total = [0.0; n]
   for lane in 0..n {
@@ -65,6 +94,10 @@ inline fn expansions<n>(root_a: [F64; n], root_b: [F64; n]) -> [F64; n] {
   }
 
   for k in 1..terms - 1 {
+    invariant every lane in 0..n {
+      scalar_moments(root_a[lane], root_b[lane], k).are(earlier[lane], moment[lane], total[lane])
+    }
+
     for lane in 0..n {
       carried = F64(k) * (ratio[lane] * inverse_b[lane]) * earlier[lane]
       factor = inverse_b[lane].mul_add(F64(k) + 0.5, -ratio[lane])
@@ -86,8 +119,12 @@ const weights: [F64; node_count] = tabulate(k => (-squared_nodes[k]).exp())
 // sqrt(pi) exp(x^2) erfc(x), for x >= 0, by Matta and Reichel's midpoint rule. The second term
 // corrects for the integrand's poles, and is below 1e-16 from pi / step on.
 inline fn scaled_gaussian_tails<n>(x: [F64; n]) -> [F64; n] {
+  claim every lane in 0..n { identical(result[lane], scalar_gaussian_tail(x[lane])) }
+
   var total = [0.0; n]
   for k in 0..node_count {
+    invariant every lane in 0..n { identical(total[lane], scalar_midpoints(x[lane], k)) }
+
     for lane in 0..n {
       total[lane] += weights[k] / x[lane].mul_add(x[lane], squared_nodes[k])
     }

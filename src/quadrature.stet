@@ -11,6 +11,8 @@ import ./elementary { exp, tabulate }
 import ./mirror { Steady }
 import ./rows { Row }
 
+part scalar/quadrature
+
 // The integral is cut off where the Gaussian has fallen to exp(-cutoff) of its first value.
 const cutoff = 32.0
 
@@ -19,22 +21,44 @@ const largest_v = 80.0
 
 // Evaluates n points side by side. No lane affects another's value.
 pub inline fn values<n>(row: Row<n>, edit steady: Steady) -> [F64; n] {
-  var v = [0.0; n], start = [0.0; n], out = [0.0; n]
+  proved require row.is_sound() and is_own(steady)
+  claim is_own(steady)
+  claim every lane in 0..n {
+    identical(result[lane], scalar_value(row.u[lane], row.r_over_b[lane], row.v[lane]))
+  }
+
+  steady.reflect(
+    row,
+    tails(row),
+    lane => row.u[lane] < min(row.v[lane], largest_v),
+    () => wholes(row.r_over_b),
+  )
+}
+
+// W, with the greater of u and v in the place of u.
+inline fn tails<n>(row: Row<n>) -> [F64; n] {
+  claim every lane in 0..n {
+    identical(
+      result[lane],
+      scalar_tail(row.u[lane], row.r_over_b[lane], min(row.v[lane], largest_v)),
+    )
+  }
+
+  var v = [0.0; n], start = [0.0; n]
   for lane in 0..n {
     v[lane] = min(row.v[lane], largest_v)
     start[lane] = (row.u[lane].sqrt() - v[lane].sqrt()).abs()
   }
 
-  tails = scaled_integrals(start, row.r_over_b)
-  for lane in 0..n {
-    out[lane] = 2.0 * exp(-(row.u[lane] + v[lane])) * tails[lane]
-  }
-
-  steady.reflect(row, out, lane => row.u[lane] < v[lane], () => wholes(row.r_over_b))
+  var out = scaled_integrals(start, row.r_over_b)
+  for lane in 0..n { out[lane] = 2.0 * exp(-(row.u[lane] + v[lane])) * out[lane] }
+  out
 }
 
 // 2 K0(r/B).
 inline fn wholes<n>(r_over_b: [F64; n]) -> [F64; n] {
+  claim every lane in 0..n { identical(result[lane], scalar_whole(r_over_b[lane])) }
+
   var out = scaled_integrals([0.0; n], r_over_b)
   for lane in 0..n { out[lane] = 4.0 * exp(-r_over_b[lane]) * out[lane] }
   out
@@ -42,12 +66,20 @@ inline fn wholes<n>(r_over_b: [F64; n]) -> [F64; n] {
 
 // The integral from `start` of exp(start^2 - s^2) / sqrt(s^2 + 2 r/B) ds.
 inline fn scaled_integrals<n>(start: [F64; n], r_over_b: [F64; n]) -> [F64; n] {
+  claim every lane in 0..n {
+    identical(result[lane], scalar_integral(start[lane], r_over_b[lane], node_count))
+  }
+
   var width = [0.0; n], total = [0.0; n]
   for lane in 0..n {
     width[lane] = (start[lane] * start[lane] + cutoff).sqrt() - start[lane]
   }
 
-  for node in nodes {
+  for k, node in nodes {
+    invariant every lane in 0..n {
+      identical(total[lane], scalar_integral(start[lane], r_over_b[lane], k))
+    }
+
     for lane in 0..n {
       offset = width[lane] * node.position
       s = start[lane] + offset

@@ -8,6 +8,8 @@ import ./elementary { exp, factorial, ln, polynomial, tabulate }
 import ./mirror { Steady }
 import ./rows { Row, any_lane }
 
+part scalar/series
+
 const euler_gamma = 0.5772156649015329
 
 // The ratio is at most 1, so the first term that's left out is 3e-15 at most.
@@ -18,6 +20,21 @@ const largest_v = 64.0
 
 // Evaluates n points side by side. No lane affects another's value.
 pub inline fn values<n>(row: Row<n>, edit steady: Steady) -> [F64; n] {
+  proved require row.is_sound() and is_own(steady)
+  claim is_own(steady)
+  claim every lane in 0..n {
+    identical(result[lane], scalar_value(row.u[lane], row.r_over_b[lane], row.v[lane]))
+  }
+
+  steady.reflect(row, tails(row), lane => row.v[lane] > 1.0, () => wholes(row.r_over_b))
+}
+
+// W while v is small, and otherwise W(v, r/B).
+inline fn tails<n>(row: Row<n>) -> [F64; n] {
+  claim every lane in 0..n {
+    identical(result[lane], scalar_tail(row.u[lane], row.v[lane]))
+  }
+
   var start = [0.0; n], ratio = [0.0; n]
   for lane in 0..n {
     v = row.v[lane]
@@ -25,29 +42,54 @@ pub inline fn values<n>(row: Row<n>, edit steady: Steady) -> [F64; n] {
     ratio[lane] = if v <= 1.0 { v } else { row.u[lane] }
   }
 
-  steady.reflect(row, sums(start, ratio), lane => row.v[lane] > 1.0, () => wholes(row.r_over_b))
+  sums(start, ratio)
 }
 
-// A term is dropped once its weight is below 2^-58 in every lane, as it and the later ones then
-// leave every bit of the sum as it is. These are the ratios that give each term that weight.
+// A lane drops a term whose weight is below 2^-58, as it and the later ones would leave every bit
+// of the sum as it is. These are the ratios that give each term that weight.
 const negligible_ratios: [F64; terms] =
   tabulate(k => factorial(k).ldexp(-58).pow(1.0 / F64(max(k, 1))))
+
+// It's only worth asking at every other term, from this odd one on.
+const first_asked = 5
+
+inline fn is_kept(k: Int, ratio: F64) -> Bool {
+  require 0 <= k < terms
+
+  k < first_asked or ratio > negligible_ratios[k - 1 + k % 2]
+}
 
 // Each E_(k+1) comes from the one before. That multiplies an error by start / k, but the weights
 // fall faster, since start times ratio is (r/B)^2 / 4 at most.
 inline fn sums<n>(start: [F64; n], ratio: [F64; n]) -> [F64; n] {
+  claim every lane in 0..n {
+    identical(result[lane], scalar_sum(start[lane], ratio[lane], terms).total)
+  }
+
   var decay = [0.0; n], weight = [1.0; n]
   for lane in 0..n { decay[lane] = exp(-start[lane]) }
   var integral = exponential_integrals(start, decay), total = integral
   for k in 1..terms {
-    is_worth_asking = k >= 5 and k % 2 == 1
-    if is_worth_asking and not any_lane<n>(lane => ratio[lane] > negligible_ratios[k]) { break }
+    invariant every lane in 0..n {
+      scalar_sum(start[lane], ratio[lane], k).is_at(integral[lane], weight[lane], total[lane])
+    }
+
+    if k >= first_asked and k % 2 == 1 and not any_lane<n>(lane => is_kept(k, ratio[lane])) {
+      prove every lane in 0..n {
+        identical(total[lane], scalar_sum(start[lane], ratio[lane], terms).total)
+      } by {
+        later_terms_are_dropped(start[lane], ratio[lane], k, terms)
+      }
+
+      break
+    }
 
     inverse = 1.0 / F64(k)
     for lane in 0..n {
       integral[lane] = integral[lane].mul_add(-start[lane] * inverse, decay[lane] * inverse)
       weight[lane] *= -ratio[lane] * inverse
-      total[lane] = weight[lane].mul_add(integral[lane], total[lane])
+      added = weight[lane].mul_add(integral[lane], total[lane])
+      total[lane] = if is_kept(k, ratio[lane]) { added } else { total[lane] }
     }
   }
 
@@ -87,8 +129,10 @@ fn convergent(zeroth: F64, constant: F64, slope: F64) -> Polynomial {
 // E1(x), given exp(-x). Above 2 only its absolute error is small, which is all that the mirror
 // identity needs.
 inline fn exponential_integrals<n>(x: [F64; n], decay: [F64; n]) -> [F64; n] {
+  claim every lane in 0..n { identical(result[lane], scalar_e1(x[lane], decay[lane])) }
+
   var out = [0.0; n]
-  if any_lane<n>(lane => x[lane] <= power_series_end) {
+  if any_lane<n>(lane => not (x[lane] > power_series_end)) {
     for lane in 0..n {
       out[lane] = x[lane].mul_add(polynomial(e1_coefficients, -x[lane]), -euler_gamma) - ln(x[lane])
     }
@@ -116,6 +160,8 @@ fn digamma(n: Int) -> F64 {
 
 // 2 K0(r/B).
 inline fn wholes<n>(r_over_b: [F64; n]) -> [F64; n] {
+  claim every lane in 0..n { identical(result[lane], scalar_whole(r_over_b[lane])) }
+
   var out = [0.0; n]
   for lane in 0..n {
     half = r_over_b[lane] / 2.0
