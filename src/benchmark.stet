@@ -13,37 +13,45 @@ const combined = "combined"
 fn single_case(name: Str) -> Text { "{name} single" }
 fn batched_case(name: Str) -> Text { "{name} batched" }
 
+// The observations that fall in one branch.
+type Share { branch: Branch, points: List<Point> }
+  claim every point in @points { point.branch() == @branch }
+
+fn Share.of(branch: Branch, points: [Point]) -> Share {
+  Share { branch, points: points.filter(point => point.branch() == branch) }
+}
+
+fn Share.values(self) -> List<F64> {
+  var out = List.filled(@points.size, 0.0)
+  sweep.fill(@branch, @points, edit out)
+  out
+}
+
 // A branch is timed on the observations that fall in it, with the choice already made. The combined
 // evaluator's time includes placing each point and splitting the sweep.
 pub fn measure(sweeps: [List<Point>]) -> List<Timing> {
   points = sweeps.flat_map(points => copy points)
-  shares = Branch.all.map(branch => (branch, points.filter(point => point.branch() == branch)))
-  branch_inputs = shares.map(((branch, own)) => (branch, timing.inputs(own), by_size([own])))
+  shares = Branch.all.map(branch => Share.of(branch, points))
+  branch_inputs = shares.map(share => {
+    batch = timing.inputs_with_size([share], "observations", own => own.points.size)
+    (share.branch, timing.inputs(share.points), batch)
+  })
+
   point_inputs = timing.inputs(points)
-  sweep_inputs = by_size(sweeps)
+  sweep_inputs = timing.inputs_with_size(sweeps, "observations", whole => whole.size)
 
   report = timing.run(timing.Options { time_per_case: 200ms }, (edit bench) => {
     for (branch, singles, batch) in branch_inputs {
       bench.time(single_case(branch.name), singles, point => well.value_by(branch, point))
-      bench.time(batched_case(branch.name), batch, own => batch_values(branch, own))
+      bench.time(batched_case(branch.name), batch, own => own.values())
     }
 
     bench.time(single_case(combined), point_inputs, point => well.value(point))
     bench.time(batched_case(combined), sweep_inputs, whole => sweep.values(whole))
   })
 
-  shares.map(((branch, own)) => summarize(report, branch.name, own.size))
+  shares.map(share => summarize(report, share.branch.name, share.points.size))
     + [summarize(report, combined, points.size)]
-}
-
-fn by_size(lists: [List<Point>]) -> timing.Inputs<List<Point>> {
-  timing.inputs_with_size(lists, "observations", list => list.size)
-}
-
-fn batch_values(branch: Branch, points: [Point]) -> List<F64> {
-  var out = List.filled(points.size, 0.0)
-  sweep.fill(branch, points, edit out)
-  out
 }
 
 fn summarize(report: timing.Report, name: Str, observations: Size) -> Timing {

@@ -1,12 +1,9 @@
 // Evaluates many observations at once. They're split into batches, so that each batch can run
 // through one branch in vector registers.
 import masks
-import ./asymptotic
 import ./grid { Branch, Point }
 import ./mirror { Steady }
-import ./quadrature
 import ./rows { Row }
-import ./series
 import ./well
 
 // The observations from `start` up to, but not including, `end`.
@@ -73,12 +70,21 @@ simd fn skip_strides(points: [Point], start: Size, branch: Branch) -> Size {
   end
 }
 
-// W at each point, in order. Each value is exactly what `well.value` gives.
+// W at each point, in order.
 pub fn values(points: [Point]) -> List<F64> {
+  // Each observation has, in its own place, exactly the value that it has by itself.
   claim result.size == points.size
+  claim every at, point in points { identical(result[at], well.value(point)) }
 
   var out = List.filled(points.size, 0.0)
-  for Batch { branch, start, end } in split(points) {
+  batches = split(points)
+  for k, Batch { branch, start, end } in batches {
+    invariant out.size == points.size
+    invariant every at in visited(batches[..k]) {
+      0 <= at < points.size
+        and identical(out[at], well.scalar_value(points[at].branch(), points[at]))
+    }
+
     if end - start <= 2 {
       // This is quicker than a whole row.
       for at in start..end { out[at] = well.value_by(branch, points[at]) }
@@ -90,31 +96,41 @@ pub fn values(points: [Point]) -> List<F64> {
   out
 }
 
-// Writes W at each point to `out`, by a branch that has to be the points' own.
+// Writes W at each point to `out`, by the points' own branch.
 pub simd fn fill(branch: Branch, points: [Point], edit out: [F64]) {
   require out.size == points.size
+  proved require every point in points { point.branch() == branch }
+  claim every at, point in points { identical(out[at], well.scalar_value(branch, point)) }
 
   match branch {
-    :series =>
-      fill_rows<16>(points, edit out, (row, edit steady) => series.values(row, edit steady))
-    :quadrature =>
-      fill_rows<8>(points, edit out, (row, edit steady) => quadrature.values(row, edit steady))
-    :asymptotic =>
-      fill_rows<16>(points, edit out, (row, edit steady) => asymptotic.values(row, edit steady))
+    :series => fill_rows<16>(:series, points, edit out)
+    :quadrature => fill_rows<8>(:quadrature, points, edit out)
+    :asymptotic => fill_rows<16>(:asymptotic, points, edit out)
   }
 }
 
-inline fn fill_rows<lanes>(
-  points: [Point],
-  edit out: [F64],
-  evaluate: fn(Row<lanes>, edit Steady) -> [F64; lanes],
-) {
+inline fn fill_rows<lanes>(branch: Branch, points: [Point], edit out: [F64]) {
   require out.size == points.size
+  claim every at, point in points { identical(out[at], well.scalar_value(branch, point)) }
 
   var steady = Steady(), at: Size = 0
   while at + lanes <= points.size {
+    invariant at <= points.size and well.is_own(branch, steady)
+    invariant every done in 0..at {
+      identical(out[done], well.scalar_value(branch, points[done]))
+    }
+
     row = Row<lanes>.of(lane => points[at + lane])
-    found = if steady.is_reached(row) { [steady.value; lanes] } else { evaluate(row, edit steady) }
+    found = if steady.is_reached(row) {
+      [steady.value; lanes]
+    } else {
+      well.values(branch, row, edit steady)
+    }
+
+    prove every lane in 0..lanes {
+      identical(found[lane], well.scalar_value(branch, points[at + lane]))
+    }
+
     for lane in 0..lanes { out[at + lane] = found[lane] }
     at += lanes
   }
@@ -122,6 +138,6 @@ inline fn fill_rows<lanes>(
   if at < points.size {
     // A short row's spare lanes repeat its last point.
     row = Row<lanes>.of(lane => points[min(at + lane, points.size - 1)])
-    out[at..].copy_from(evaluate(row, edit steady)[..points.size - at])
+    out[at..].copy_from(well.values(branch, row, edit steady)[..points.size - at])
   }
 }
