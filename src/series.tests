@@ -1,5 +1,5 @@
 import random
-import ./accuracy { corners, misses }
+import ./accuracy { around_settling, corners, misses, settled_too_soon }
 import ./grid { Point }
 import ./well
 
@@ -50,6 +50,30 @@ test "dropping negligible terms changes no bit" (seed: u32) {
   expect points.filter(point => value(point) != plain_value(point)) == []
 }
 
+test "dropping a term changes no bit, at the greatest ratio for which it's dropped" {
+  ratio = negligible_ratios[each(first_asked..terms)] * each(1.0 - 1e-15, 1.0 + 1e-15)
+  starts = List.filled_by(600, k => (6.0 - F64(k) / 20.0).exp2()) + [1e-30, 1e-300]
+
+  // The ratio is v at early times, and u at late ones.
+  points = starts.flat_map(start => {
+    r_over_b = 2.0 * (start * ratio).sqrt()
+    [Point { u: start, r_over_b }, Point { u: ratio, r_over_b }]
+  })
+
+  own = points.filter(point => point.branch() == :series)
+  expect own.size > 900
+  expect own.filter(point => value(point) != plain_value(point)) == []
+}
+
 test "the series gives the plain version's values at the corners of its cells" {
   expect corners(:series).filter(point => value(point) != plain_value(point)) == []
+}
+
+test "taking the steady value changes no bit of the series, from its threshold on" {
+  expect settled_too_soon(:series, row => (wholes(row.r_over_b)[0], tails(row)[0])) == []
+}
+
+test "the series is accurate on both sides of that threshold" {
+  set_time_limit(120s)
+  expect misses(around_settling(:series), value) == []
 }
