@@ -1,5 +1,6 @@
 // Reads a sweep from text: a line for each observation, with u and then r/B.
 import ./grid { Point }
+import ./lines
 import ./runs
 
 pub data BadLine { number: Int, reason: Reason }
@@ -34,7 +35,7 @@ pub data Parsed { points: List<Point>, line_count: Size }
 
 // The lines are numbered from 1. The last needn't have a newline.
 pub fn parse(text: [u8]) -> Parsed {
-  bounds = runs.line_bounds(text)
+  bounds = lines.bounds(text)
   var points = List<Point>(), block = runs.Block(), done: Size = 0
   points.reserve(bounds.size)
   while done < bounds.size - 1 {
@@ -50,7 +51,7 @@ pub fn parse(text: [u8]) -> Parsed {
 
 // Fails as `parse` does, but is quicker, as it only returns the number of lines.
 pub fn check(text: [u8]) -> Size {
-  bounds = runs.line_bounds(text)
+  bounds = lines.bounds(text)
   var done: Size = 0
   while done < bounds.size - 1 {
     done += 1

@@ -256,38 +256,3 @@ inline fn Block.convert_row(edit self, start: Int) -> Int {
     })
     .trailing_zeros()
 }
-
-// Where each line begins, and then where the last one ends.
-pub simd fn line_bounds(text: [u8]) -> List<Size> {
-  var bounds = List<Size>.filled(text.size / 32 + 72, 0), count: Size = 1, at: Size = 0
-  while at + 64 <= text.size {
-    if count + 64 > bounds.size { bounds.grow_by(bounds.size, 0) }
-    var row = [u8(0); 64]
-    for k in 0..64 { row[k] = text[at + k] }
-    var newlines = masks.bitmask_x64(k => row[k] == '\n')
-    edit found = bounds[count..][..64]
-    total = newlines.count_ones()
-
-    // The first two are stored whether they're there or not, since that's quicker than asking.
-    for k in 0..2 {
-      found[k] = at + 1 + masks.first_set_bit(newlines)
-      newlines = masks.clear_first_set_bit(newlines)
-    }
-
-    for k in 2..total {
-      found[k] = at + 1 + masks.first_set_bit(newlines)
-      newlines = masks.clear_first_set_bit(newlines)
-    }
-
-    count += total
-    at += 64
-  }
-
-  bounds.truncate(count)
-  for k in at..text.size {
-    if text[k] == '\n' { bounds.push(k + 1) }
-  }
-
-  if bounds.last() != text.size { bounds.push(text.size) }
-  bounds
-}
