@@ -142,3 +142,30 @@ test "generated sweeps are parsed alike, whole or damaged" (seed: u32, damage: (
   if damage is some((at, byte)) { text[at % text.size] = byte }
   expect is_plain(text)
 }
+
+test "every short line of the bytes that matter is parsed alike" {
+  alphabet = "1.e-, \t#x".bytes
+  for size in 0..=5 {
+    for code in 0..alphabet.size.pow(size) {
+      expect is_plain(
+        List.filled_by(size, k => alphabet[code / alphabet.size.pow(k) % alphabet.size])
+      )
+    }
+  }
+}
+
+// The proof of `check` supposes this. The decimals are the least and greatest of each power of ten.
+test "the library reads a decimal from 1e-300 to 500 as a number in the domain" {
+  (digits, last_place) = each(("1", 2), ("4" + "9".repeat(23), 2), ("9".repeat(24), 1))
+  for place in -300..=last_place {
+    for whole in 0..=digits.size {
+      exponent = place + 1 - whole
+      for numeral in [
+        "{digits[..whole]}.{digits[whole..]}e{exponent}",
+        "00{digits}E{place + 1 - digits.size}",
+      ] {
+        expect numeral.bytes.to_float() is some(u) and 0.0 < u < 512.0
+      }
+    }
+  }
+}

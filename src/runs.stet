@@ -2,6 +2,7 @@
 //
 // It stops at any line that it isn't sure of, good or bad, and leaves that to the plain parser.
 import masks
+import ./decimals
 import ./elementary { tabulate }
 import ./grid { Point }
 import ./powers
@@ -15,13 +16,38 @@ type EndingSize = Int where 1 <= it <= width
 // bytes that a line ends with, which are digits and then the ending. A byte matches if it's above
 // `least` by no more than `slack`.
 pub type Ending { least: [u8; 2 * width], slack: [u8; 2 * width], size: EndingSize }
+  claim every k in 0..2 * width {
+    if k < 2 * width - @size { @least[k] == '0' and @slack[k] == 9 } else { @slack[k] == 0 }
+  }
+  claim separators.has(@least[2 * width - @size])
 
-const numeral_bytes = ascii_set("0123456789.eE+-")
+pub spec fn Ending.bytes(self) -> [u8] { @least[2 * width - @size..] }
+
+pub const numeral_bytes = ascii_set("0123456789.eE+-")
 const separators = ascii_set(" \t,")
+
+pub spec fn numeral_size(line: [u8]) -> Int { line.skip(0, numeral_bytes) }
+
+// Is the line a decimal, and then this ending?
+pub spec fn Ending.follows_decimal(self, line: [u8]) -> Bool {
+  opaque
+
+  size = numeral_size(line)
+  size > 0 and decimals.is_decimal(line[..size]) and line[size..] == @bytes()
+}
+
+// Is that decimal also in the domain?
+pub spec fn Ending.follows_safe(self, line: [u8]) -> Bool {
+  @follows_decimal(line) and decimals.is_safe(line[..numeral_size(line)])
+}
 
 // Returns the ending that two lines share. The first has to hold an observation. Then so does any
 // numeral with the same ending, and its r/B is the same.
 pub fn shared_ending(line: [u8], next: [u8]) -> Ending? {
+  claim if result is some(ending) {
+    numeral_size(line) > 0 and line[numeral_size(line)..] == ending.bytes()
+  }
+
   start = line.skip(0, numeral_bytes)
   size = try EndingSize.of(line.size - start)
   if start == 0 or not separators.has(line[start]) or not next.ends_with(line[start..]) {
@@ -78,7 +104,21 @@ pub fn Block.read_run(
 data Numeral { size: NumeralSize, marks: u64 }
 type NumeralSize = Int where 1 <= it <= width
 
+// Do the marks pick out the bytes that aren't digits?
+spec fn Numeral.is_marked(self, window: [u8]) -> Bool {
+  window.size == window_size
+    and every k in 0..@size { has_bit(@marks, k) == not ('0' <= window[k] <= '9') }
+}
+
 inline fn Ending.numeral_of(self, text: [u8], start: Size, end: Size) -> Numeral? {
+  require end <= text.size
+  claim if result is some(numeral) {
+    start + window_size <= text.size
+      and start + numeral.size + @size == end
+      and numeral.is_marked(text[start..start + window_size])
+      and (numeral.marks >> numeral.size != 0 or text[start + numeral.size..end] == @bytes())
+  }
+
   size = try NumeralSize.of(end - start - @size)
   if end < 2 * width or start > text.size - window_size { return none }
 
@@ -92,6 +132,12 @@ inline fn Ending.numeral_of(self, text: [u8], start: Size, end: Size) -> Numeral
 inline fn Numeral.is_usual(self, window: [u8]) -> Bool {
   require window.size == window_size
 
+  proved require @is_marked(window)
+  claim if result {
+    @marks >> @size == 0
+      and Shape { whole: 1, count: @size - 1, exponent: 1 - most_digits }.describes(window[..@size])
+  }
+
   @marks == 2 and window[1] == '.' and 2 <= @size <= most_digits + 1
 }
 
@@ -100,9 +146,20 @@ inline fn Numeral.is_usual(self, window: [u8]) -> Bool {
 data Shape { whole: DigitCount, count: DigitCount, exponent: powers.Exponent }
 type DigitCount = Int where 0 <= it <= most_digits
 
+spec fn Shape.describes(self, numeral: [u8]) -> Bool {
+  end = decimals.mantissa_end(numeral)
+  @count > 0
+    and @whole == decimals.whole_size(numeral)
+    and @count == (if end > @whole { end - 1 } else { end })
+    and decimals.exponent_from(numeral, end) == @exponent + most_digits - @whole
+}
+
 // Returns none unless the numeral is digits, with or without a point and an exponent.
 inline fn Numeral.shape(self, window: [u8]) -> Shape? {
   require window.size == window_size
+
+  proved require @is_marked(window)
+  claim if result is some(shape) { @marks >> @size == 0 and shape.describes(window[..@size]) }
 
   if @marks >> @size != 0 { return none }
 
@@ -112,25 +169,55 @@ inline fn Numeral.shape(self, window: [u8]) -> Shape? {
   end = if has_point { masks.clear_first_set_bit(stops).trailing_zeros() } else { whole }
   count = try DigitCount.of(end - Int(has_point))
   if count == 0 { return none }
+  spec numeral = window[..@size]
+  prove whole <= end <= @size
+  prove every k in 0..whole { '0' <= numeral[k] <= '9' }
+  prove whole == decimals.whole_size(numeral)
+  prove every k in whole + 1..end { '0' <= numeral[k] <= '9' }
+  prove end == decimals.mantissa_end(numeral)
   if end == @size { return Shape { whole, count, exponent: whole - most_digits } }
   if window[end] | 0x20 != 'e' { return none }
 
   (written, size) = try read_exponent(window[end + 1..][..4])
   if end + 1 + size != @size { return none }
+  proof number_moves(
+    window[end + 1..][..4],
+    numeral,
+    end + 1,
+    Int(window[end + 1] == '-' or window[end + 1] == '+'),
+    size,
+  )
   Shape { whole, count, exponent: try powers.Exponent.of(whole - most_digits + written) }
 }
 
 // Returns the number of lines in a run that are sure to be good, without working out their values.
 pub simd fn count_good(text: [u8], bounds: [Size], ending: Ending) -> Size {
   require bounds.size > 0
+  claim result < bounds.size
+  claim every k in 0..result {
+    bounds[k] <= bounds[k + 1] <= text.size and ending.follows_safe(text[bounds[k]..bounds[k + 1]])
+  }
 
   for number in 0..bounds.size - 1 {
+    invariant every k in 0..number {
+      bounds[k] <= bounds[k + 1] <= text.size
+        and ending.follows_safe(text[bounds[k]..bounds[k + 1]])
+    }
+
     numeral = ending.numeral_of(text, bounds[number], bounds[number + 1]) else return number
     window = text[bounds[number]..][..window_size]
-    if numeral.is_usual(window) and window[numeral.size - 1] > '0' { continue }
+    spec line = text[bounds[number]..bounds[number + 1]]
+    prove line[..numeral.size] == window[..numeral.size]
+    if numeral.is_usual(window) and window[numeral.size - 1] > '0' {
+      proof usual_is_safe(line[..numeral.size])
+      proof decimal_is_followed(ending, line, numeral.size)
+      continue
+    }
 
     shape = numeral.shape(window) else return number
     if not shape.is_in_domain(window) { return number }
+    prove decimals.is_safe(window[..numeral.size]) by { shape_is_safe(shape, window, numeral.size) }
+    proof decimal_is_followed(ending, line, numeral.size)
   }
 
   bounds.size - 1
@@ -180,10 +267,18 @@ simd fn Block.scan(edit self, text: [u8], bounds: [Size], ending: Ending) -> Cou
 // Reads a sign, if there is one, and up to three digits. Returns the number and its size in bytes.
 inline fn read_exponent(text: [u8]) -> (Int, Int)? {
   require text.size == 4
+  claim if result is some((value, size)) {
+    sign = Int(text[0] == '-' or text[0] == '+')
+    sign < size <= 4
+      and (every k in sign..size { '0' <= text[k] <= '9' })
+      and value == (if text[0] == '-' { -1 } else { 1 }) * decimals.number_in(text, sign, size)
+  }
 
   start = Int(text[0] == '-' or text[0] == '+')
   var value = 0, end = start
   while end < start + 3 and text[end].is_digit() {
+    invariant value == decimals.number_in(text, start, end)
+
     value = 10 * value + Int(text[end] - '0')
     end += 1
   }
@@ -255,4 +350,37 @@ inline fn Block.convert_row(edit self, start: Int) -> Int {
       not ((least[lane] == most[lane]) & (least[lane] > 0.0) & (least[lane] < grid.axis_end))
     })
     .trailing_zeros()
+}
+
+proof fn number_moves(part: [u8], text: [u8], offset: Int, from: Int, to: Int) {
+  require 0 <= from <= to <= part.size, 0 <= offset, offset + to <= text.size
+  require every k in from..to { part[k] == text[offset + k] }
+  claim decimals.number_in(part, from, to) == decimals.number_in(text, offset + from, offset + to)
+
+  if from < to { number_moves(part, text, offset, from, to - 1) }
+}
+
+proof fn usual_is_safe(numeral: [u8]) {
+  require 2 <= numeral.size <= most_digits + 1, '1' <= numeral[numeral.size - 1] <= '9'
+  require Shape { whole: 1, count: numeral.size - 1, exponent: 1 - most_digits }.describes(numeral)
+  require numeral[1] == '.'
+  claim decimals.is_safe(numeral)
+
+  prove decimals.mantissa_end(numeral) == numeral.size
+  prove decimals.place_of(numeral, numeral.size - 1) >= -300
+}
+
+proof fn shape_is_safe(shape: Shape, window: [u8], size: Int) {
+  require window.size == window_size, 1 <= size <= width, shape.describes(window[..size])
+  require shape.is_in_domain(window)
+  claim decimals.is_safe(window[..size])
+}
+
+proof fn decimal_is_followed(ending: Ending, line: [u8], size: Int) {
+  require 0 < size <= line.size, decimals.is_decimal(line[..size]), line[size..] == ending.bytes()
+  claim numeral_size(line) == size and ending.follows_decimal(line)
+
+  prove every k in 0..size { numeral_bytes.has(line[..size][k]) }
+  prove line[size] == ending.bytes()[0]
+  prove not numeral_bytes.has(line[size])
 }
