@@ -16,13 +16,16 @@ pub BadLine is Shown {
   }
 }
 
+const whitespace = ascii_set_where(byte => byte.is_space())
+
 // Returns none for a line that's blank or a comment. Spaces, tabs or a comma part the numbers.
 pub fn parse_line(line: [u8], number: Int) -> Point? {
   claim if fails bad { bad.number == number }
   claim succeeds == is_good(line)
   claim if succeeds { (result is none) == is_blank(line) }
+  claim if succeeds and result is some(point) { is_read_from(line, point) }
 
-  content = line.trim_start()
+  content = line.trim_start_chars(whitespace)
   if content.is_empty() or content[0] == '#' { return none }
 
   size = content.skip(0, runs.numeral_bytes)
@@ -39,7 +42,7 @@ fn r_over_b_in(ending: [u8]) -> F64? {
 }
 
 spec fn is_blank(line: [u8]) -> Bool {
-  content = line.trim_start()
+  content = line.trim_start_chars(whitespace)
   content.size == 0 or content[0] == '#'
 }
 
@@ -47,7 +50,7 @@ spec fn is_blank(line: [u8]) -> Bool {
 spec fn is_good(line: [u8]) -> Bool {
   opaque
 
-  content = line.trim_start()
+  content = line.trim_start_chars(whitespace)
   size = runs.numeral_size(content)
   is_blank(line)
     or (is_u(content[..size])
@@ -85,9 +88,59 @@ proof fn run_is_good(first: [u8], ending: runs.Ending, line: [u8]) {
     first[runs.numeral_size(first)..] == ending.bytes()
   claim if ending.follows_safe(line) and is_read_soundly(line) { is_good(line) }
 
-  prove first.trim_start() == first and not is_blank(first)
+  prove first.trim_start_chars(whitespace) == first and not is_blank(first)
 
-  if ending.follows_safe(line) { prove line.trim_start() == line }
+  if ending.follows_safe(line) { prove line.trim_start_chars(whitespace) == line }
+}
+
+// Does the line have a numeral for u, and then this point's r/B?
+spec fn is_read_from(line: [u8], point: Point) -> Bool {
+  opaque
+
+  content = line.trim_start_chars(whitespace)
+  size = runs.numeral_size(content)
+  (is_u(content[..size]) or decimals.is_decimal(content[..size]))
+    and r_over_b_in(content[size..]) is some(r_over_b)
+    and identical(r_over_b, point.r_over_b)
+}
+
+// The number of observations in the first `count` lines.
+spec fn observed(text: [u8], bounds: [Size], count: Int) -> Int {
+  claim result >= 0
+
+  if count <= 0 { return 0 }
+  observed(text, bounds, count - 1) + if is_blank(line_at(text, bounds, count)) { 0 } else { 1 }
+}
+
+spec fn are_read(text: [u8], bounds: [Size], count: Int, points: [Point]) -> Bool {
+  points.size == observed(text, bounds, count) and every number in 1..=count {
+    (line, at) = (line_at(text, bounds, number), observed(text, bounds, number - 1))
+    is_blank(line) or (at < points.size and is_read_from(line, points[at]))
+  }
+}
+
+proof fn run_is_read(
+  first: [u8],
+  first_point: Point,
+  ending: runs.Ending,
+  line: [u8],
+  point: Point,
+) {
+  require is_read_from(first, first_point),
+    runs.numeral_size(first) > 0,
+    first[runs.numeral_size(first)..] == ending.bytes()
+  require ending.follows_decimal(line), identical(point.r_over_b, first_point.r_over_b)
+  claim not is_blank(line) and is_read_from(line, point)
+
+  prove first.trim_start_chars(whitespace) == first
+  prove line.trim_start_chars(whitespace) == line
+}
+
+// What passes the first reading of a file can be parsed at the second.
+pub proof fn what_is_checked_is_parsed(text: [u8]) {
+  claim if library_is_sound(text, lines.bounds(text)) and check(text) returns line_count {
+    parse(text) succeeds and parse(text).line_count == line_count
+  }
 }
 
 // The observations in some whole lines.
@@ -95,15 +148,50 @@ pub data Parsed { points: List<Point>, line_count: Size }
 
 // The lines are numbered from 1. The last needn't have a newline.
 pub fn parse(text: [u8]) -> Parsed {
+  spec all = lines.bounds(text)
+  claim if succeeds { result.line_count == all.size - 1 }
+  claim never panics
+
+  // It refuses no good line.
+  claim if fails bad {
+    0 < bad.number < all.size and not is_good(line_at(text, all, bad.number))
+  }
+
+  // Each line that isn't blank gives one point, in its turn, and there are no other points.
+  claim if succeeds { are_read(text, all, result.line_count, result.points) }
+
   bounds = lines.bounds(text)
   var points = List<Point>(), block = runs.Block(), done: Size = 0
   points.reserve(bounds.size)
   while done < bounds.size - 1 {
+    invariant done < bounds.size and are_read(text, bounds, done, points)
+
     done += 1
     point = parse_line(line_of(text, bounds, done), done) else continue
     points.push(point)
     ending = ending_after(text, bounds, done) else continue
-    done += block.read_run(text, bounds[done..], ending, point.r_over_b, edit points)
+    spec before = points
+    prove are_read(text, bounds, done, before)
+    count = block.read_run(text, bounds[done..], ending, point.r_over_b, edit points)
+    prove every number in done + 1..=done + count {
+      not is_blank(line_at(text, bounds, number))
+        and is_read_from(line_at(text, bounds, number), points[before.size + number - done - 1])
+    } by {
+      prove ending.ends_line(text, bounds[done..][number - done - 1], bounds[done..][number - done])
+      run_is_read(
+        line_at(text, bounds, done),
+        point,
+        ending,
+        line_at(text, bounds, number),
+        points[before.size + number - done - 1],
+      )
+    }
+
+    prove every number in done..=done + count {
+      observed(text, bounds, number) == before.size + number - done
+    }
+
+    done += count
   }
 
   Parsed { points, line_count: done }
@@ -113,6 +201,7 @@ pub fn parse(text: [u8]) -> Parsed {
 pub fn check(text: [u8]) -> Size {
   spec all = lines.bounds(text)
   claim if succeeds { result == all.size - 1 }
+  claim never panics
 
   // It passes no bad line, and the line that it refuses is the first bad one.
   claim if fails bad {

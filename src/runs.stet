@@ -36,6 +36,10 @@ pub spec fn Ending.follows_decimal(self, line: [u8]) -> Bool {
   size > 0 and decimals.is_decimal(line[..size]) and line[size..] == @bytes()
 }
 
+pub spec fn Ending.ends_line(self, text: [u8], start: Int, end: Int) -> Bool {
+  0 <= start <= end <= text.size and @follows_decimal(text[start..end])
+}
+
 // Is that decimal also in the domain?
 pub spec fn Ending.follows_safe(self, line: [u8]) -> Bool {
   @follows_decimal(line) and decimals.is_safe(line[..numeral_size(line)])
@@ -88,15 +92,37 @@ pub fn Block.read_run(
   r_over_b: F64,
   edit points: List<Point>,
 ) -> Size {
+  require bounds.size > 0
+  proved require 0.0 <= r_over_b < grid.axis_end
+  claim result < bounds.size and are_added(old points, points, result, r_over_b)
+  claim every k in 0..result { ending.ends_line(text, bounds[k], bounds[k + 1]) }
+
   var total: Size = 0
   for first in 0..bounds.size by capacity {
+    invariant total == first
+      and total < bounds.size
+      and are_added(old points, points, total, r_over_b)
+    invariant every k in 0..total { ending.ends_line(text, bounds[k], bounds[k + 1]) }
+
     scanned = @scan(text, bounds[first..].first_items(capacity + 1), ending)
     count = @convert(scanned, r_over_b, edit points)
+    prove every k in first..first + count { ending.ends_line(text, bounds[k], bounds[k + 1]) } by {
+      prove bounds[first..].first_items(capacity + 1)[k - first] == bounds[k]
+      prove bounds[first..].first_items(capacity + 1)[k - first + 1] == bounds[k + 1]
+    }
+
     total += count
     if count < capacity { break }
   }
 
   total
+}
+
+// Has the list only grown, by this many points with this r/B?
+pub spec fn are_added(before: [Point], after: [Point], count: Int, r_over_b: F64) -> Bool {
+  after.size == before.size + count
+    and (every k in 0..before.size { k < after.size and identical(after[k], before[k]) })
+    and every k in before.size..after.size { identical(after[k].r_over_b, r_over_b) }
 }
 
 // What comes before a line's ending. `marks` has a bit for each byte of it that isn't a digit, and
@@ -240,8 +266,12 @@ const stencil: [u8; 2 * width] = tabulate(k => if k < width { 0xf } else { 0 })
 // Takes lines apart until one doesn't fit, and returns their number.
 simd fn Block.scan(edit self, text: [u8], bounds: [Size], ending: Ending) -> Count {
   require 1 <= bounds.size <= capacity + 1
+  claim result < bounds.size
+  claim every k in 0..result { ending.ends_line(text, bounds[k], bounds[k + 1]) }
 
   for slot in 0..bounds.size - 1 {
+    invariant every k in 0..slot { ending.ends_line(text, bounds[k], bounds[k + 1]) }
+
     numeral = ending.numeral_of(text, bounds[slot], bounds[slot + 1]) else return slot
     window = text[bounds[slot]..][..window_size]
     edit digits = @digits[width * slot..][..width]
@@ -259,6 +289,10 @@ simd fn Block.scan(edit self, text: [u8], bounds: [Size], ending: Ending) -> Cou
 
       @scales[slot] = powers.of_ten(exponent)
     }
+
+    spec line = text[bounds[slot]..bounds[slot + 1]]
+    prove line[..numeral.size] == window[..numeral.size]
+    proof decimal_is_followed(ending, line, numeral.size)
   }
 
   bounds.size - 1
@@ -298,8 +332,16 @@ const margin = 1e-27
 // Adds a point for each line that was scanned, up to the first whose u is a close call or is
 // outside the domain. Returns their number.
 simd fn Block.convert(edit self, scanned: Count, r_over_b: F64, edit points: List<Point>) -> Count {
+  proved require 0.0 <= r_over_b < grid.axis_end
+  claim result <= scanned and are_added(old points, points, result, r_over_b)
+
+  // A u outside the domain is left for the plain parser to refuse, and never trips Point's guard.
+  claim never panics
+
   var count: Count = scanned
   for start in 0..scanned by lanes {
+    invariant count == scanned and every k in 0..min(start, scanned) { 0.0 < @numbers[k] < 512.0 }
+
     good = @convert_row(start)
     if good < lanes {
       count = min(start + good, scanned)
@@ -314,6 +356,9 @@ simd fn Block.convert(edit self, scanned: Count, r_over_b: F64, edit points: Lis
 // Returns how many of the row's numbers come before the first that can't be used.
 inline fn Block.convert_row(edit self, start: Int) -> Int {
   require 0 <= start <= capacity - lanes
+  claim 0 <= result <= lanes
+  claim every k in start..start + result { 0.0 < @numbers[k] < 512.0 }
+  claim every k in 0..start { identical(@numbers[k], old @numbers[k]) }
 
   var eights = [u32(0); 4 * lanes]
   for quarter in 0..4 {
@@ -329,6 +374,9 @@ inline fn Block.convert_row(edit self, start: Int) -> Int {
 
   var least = [0.0; lanes], most = [0.0; lanes]
   for lane in 0..lanes {
+    invariant every k in 0..lane { identical(@numbers[start + k], least[k]) }
+    invariant every k in 0..start { identical(@numbers[k], old @numbers[k]) }
+
     top = to_float(eights[4 * lane])
     first = top * 1e16
     second = to_float(eights[4 * lane + 1]) * 1e8
