@@ -13,7 +13,7 @@ pub fn print_values(path: Path?) {
   opened = if path is some(name) { io.open(name) } else { io.open_stdin() }
   file = take opened else return print_held(io.stdin())
   if can_read_twice(file.stat()) {
-    print_reading_twice(Sliced(file, piece_size))
+    _ = print_reading_twice(Sliced(file, piece_size))
   } else {
     print_held(file.into_reader())
   }
@@ -31,14 +31,29 @@ fn can_read_twice(input: io.Stat) -> Bool {
 }
 
 fn print_held(take reader: io.Reader) {
+  claim never uses Stdout except [print_in_order]
+
   held = read_all(reader, points => [Packed(points)])
-  print_in_order(held, piece => results(piece.points()))
+  _ = print_in_order(held, piece => results(piece.points()))
 }
 
 // Between the two readings, only a checksum of each piece is kept.
 data Checked { start: Size, checksum: u64 }
 
-fn print_reading_twice(file: Sliced) {
+// Returns where the pieces that it printed start.
+fn print_reading_twice(file: Sliced) -> ProofOnly<List<Size>> {
+  // Every piece of the file is printed once, in order.
+  claim if succeeds { result == file.starts() }
+
+  printed = print_in_order(check_all(file), piece => reread(file, piece))
+  proof_only(printed.map(piece => piece.start))
+}
+
+fn check_all(file: Sliced) -> List<Checked> {
+  // It only succeeds if every piece has passed, and it prints nothing.
+  claim if succeeds { result.map(piece => piece.start) == file.starts() }
+  claim never uses Stdout
+
   checked = cores.fold(
     file.starts(),
     :in_order,
@@ -46,10 +61,19 @@ fn print_reading_twice(file: Sliced) {
     start => check(file, start),
     Progress.add,
   )
-  print_in_order(checked.kept, piece => reread(file, piece))
+  checked.kept
 }
 
 fn check(file: Sliced, start: Size) -> Outcome<Checked> {
+  claim never uses files except [files.read]
+  claim if succeeds and result is :good(_, kept) { kept.size == 1 and kept[0].start == start }
+  claim every input: List<u8> {
+    if succeeds and io.holds(file.file.name, input) and input.size == file.size {
+      (result is :good(_, _))
+        == observations.check(pieces.piece_of(input, start, file.piece_size)) succeeds
+    }
+  }
+
   piece = file.piece(start)
   line_count = observations.check(piece.text()) catch line { return :bad(line) }
   :good(line_count, [Checked { start, checksum: pieces.checksum(piece.text()) }])
@@ -58,6 +82,16 @@ fn check(file: Sliced, start: Size) -> Outcome<Checked> {
 fn reread(file: Sliced, checked: Checked) -> List<u8> { results(reread_points(file, checked)) }
 
 fn reread_points(file: Sliced, checked: Checked) -> List<Point> {
+  claim never uses files except [files.read]
+  claim every input: List<u8> {
+    if succeeds and io.holds(file.file.name, input) and input.size == file.size {
+      identical(
+        result,
+        observations.parse(pieces.piece_of(input, checked.start, file.piece_size)).points,
+      )
+    }
+  }
+
   piece = file.piece(checked.start)
   if pieces.checksum(piece.text()) != checked.checksum { fail file.changed() }
   parsed = observations.parse(piece.text()) catch _ { fail file.changed() }
@@ -91,6 +125,8 @@ inline fn read_all<T: Copy + Owned>(
   take reader: io.Reader,
   keep: concurrent fn([Point]) -> List<T>,
 ) -> List<T> {
+  claim never uses Stdout
+
   var stream = Stream(reader), progress = Progress<T> {}
 
   // Starting the cores takes longer than a small sweep does.
@@ -113,15 +149,30 @@ fn parse<T: Owned>(text: [u8], keep: fn([Point]) -> List<T>) -> Outcome<T> {
   :good(parsed.line_count, keep(parsed.points))
 }
 
-inline fn print_in_order<T, E: Copy>(
+// Returns the items whose text it has printed, in the order that it printed them.
+inline fn print_in_order<T: Copy + Owned, E: Copy>(
   items: [T],
   text_of: concurrent fn(T) -> List<u8> fails E | io.Error,
-) {
-  _ = cores.fold(
-    items,
-    :in_order,
-    0,
-    text_of,
-    (edit _, take text) => io.with_stdout(add => add(text)),
-  )
+) -> ProofOnly<List<T>> {
+  claim if succeeds { identical(result, items) }
+
+  printed =
+    cores.fold(items, :in_order, Printed<T> {}, item => Listed.of(item, text_of(item)), Printed.add)
+  printed.items
+}
+
+// An item's text, on its way from the core that made it.
+type Listed<T> { item: ProofOnly<T>, text: List<u8> }
+
+fn Listed.of<T: Copy + Owned>(item: T, take text: List<u8>) -> Listed<T> {
+  Listed { item: proof_only(item), text }
+}
+
+type Printed<T> { items: ProofOnly<List<T>> = proof_only([]) }
+
+fn Printed.add(edit self, take listed: Listed<T>) {
+  claim if succeeds { io.printed() == listed.text }
+
+  io.with_stdout(add => add(listed.text))
+  @items = proof_only(@items + [listed.item])
 }
