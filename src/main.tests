@@ -95,6 +95,22 @@ test "a long sweep comes out in order, as the plain version prints it" with scen
   })
 }
 
+test "the batches of a long sweep are those of the whole, and don't end with its pieces"
+    with scenarios {
+  text = long_sweep()
+  var expected = "", done = 0
+  for batch in plain.parse(text).points.chunks_by(point => point.branch()) {
+    expected.add("{done + 1} {done + batch.size} {batch[0].branch().name}\n")
+    done += batch.size
+  }
+
+  with_tool(() => {
+    write_file("in", text)
+    expect run_command("batches in") == CommandResult { stdout: expected }
+    expect run_command("batches", input: text) == CommandResult { stdout: expected }
+  })
+}
+
 test "the first bad line of a long sweep is named, whichever piece is parsed first" with scenarios {
   text = long_sweep() + "0 1\n" + long_sweep() + "x\n"
   expected = refusal("line 16002: u must be above 0 and below 512")

@@ -151,6 +151,7 @@ pub fn parse(text: [u8]) -> Parsed {
   spec all = lines.bounds(text)
   claim if succeeds { result.line_count == all.size - 1 }
   claim never panics
+  claim terminates
 
   // It refuses no good line.
   claim if fails bad {

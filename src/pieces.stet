@@ -30,7 +30,11 @@ pub spec fn between(input: [u8], from: Int, to: Int) -> [u8] {
 }
 
 // An input that's read in order.
-pub type Stream { pub readonly reader: io.Reader }
+pub type Stream {
+  pub readonly reader: io.Reader,
+  pub readonly given: ProofOnly<List<List<u8>>> = proof_only([]),  // The pieces so far
+  pub readonly is_drained: ProofOnly<Bool> = proof_only(false),    // Has it found the input's end?
+}
 
 pub fn Stream.new(take reader: io.Reader) -> Stream { Stream { reader } }
 
@@ -52,9 +56,13 @@ pub fn Stream.next(edit self) -> List<u8>? {
     }
   }
 
+  claim if succeeds and result is some(text) { @given == old @given + [text] }
+  claim if succeeds and result is none { @given == old @given and @is_drained }
+
   var searched: Size = 0
   while @reader.fill(searched + 1) > searched {
     invariant @reader.name == (old @reader).name and @reader.end == (old @reader).end
+    invariant @given == old @given
     invariant @reader.position() == (old @reader).position() and searched <= @reader.buffered().size
 
     if @reader.buffered()[searched..].find_last('\n') is some(at) {
@@ -64,15 +72,28 @@ pub fn Stream.next(edit self) -> List<u8>? {
     searched = @reader.buffered().size
   }
 
-  if searched > 0 { @take_bytes(searched) } else { none }
+  if searched > 0 { return @take_bytes(searched) }
+  @is_drained = proof_only(true)
+  none
 }
 
-pub fn Stream.has_ended(edit self) -> Bool { @reader.fill(1) == 0 }
+pub fn Stream.has_ended(edit self) -> Bool {
+  claim every input: List<u8> {
+    if succeeds and io.holds(@reader.name, input) and input.size <= @reader.end {
+      result == (@reader.position() >= input.size)
+    }
+  }
+
+  has_ended = @reader.fill(1) == 0
+  @is_drained = proof_only(has_ended)
+  has_ended
+}
 
 fn Stream.take_bytes(edit self, size: Size) -> List<u8> {
   text = @reader.buffered()[..size]
   lines = copy if @reader.position() == 0 { text[skip_mark(text)..] } else { text }
   @reader.skip(size)
+  @given = proof_only(@given + [lines])
   lines
 }
 
@@ -87,6 +108,10 @@ pub type Sliced {
 pub type PieceSize = Int where 1 <= it <= 1 << 30
 
 pub fn Sliced.new(take file: io.File, piece_size: PieceSize) -> Sliced {
+  claim every input: List<u8> {
+    if succeeds and io.holds(result.file.name, input) { result.size == input.size }
+  }
+
   Sliced { size: file.size(), file, piece_size }
 }
 

@@ -31,10 +31,39 @@ fn can_read_twice(input: io.Stat) -> Bool {
 }
 
 fn print_held(take reader: io.Reader) {
-  claim never uses Stdout except [print_in_order]
-
-  held = read_all(reader, points => [Packed(points)])
+  (held, _) = hold(reader)
   _ = print_in_order(held, piece => results(piece.points()))
+}
+
+fn hold(take reader: io.Reader) -> (List<Packed>, Stream) {
+  // All of the input is read, and each piece's points are held, in order.
+  claim if succeeds {
+    result.1.is_drained
+      and identical(
+        result.0.map(piece => piece.original),
+        result.1.given.map(text => points_in(text)),
+      )
+  }
+
+  claim never uses Stdout
+
+  var stream = Stream(reader), progress = Progress<Packed> {}
+  if stream.next() is some(text) { progress.add(parse(text, points => [Packed(points)])) }
+  prove identical(
+    progress.kept.map(piece => piece.original),
+    stream.given.map(text => points_in(text)),
+  )
+  read_rest(stream, progress, points => [Packed(points)])
+}
+
+spec fn points_in(text: [u8]) -> [Point] {
+  opaque
+
+  if text.size <= Size.max_items() and observations.parse(text) returns parsed {
+    parsed.points
+  } else {
+    []
+  }
 }
 
 // Between the two readings, only a checksum of each piece is kept.
@@ -98,8 +127,18 @@ fn reread_points(file: Sliced, checked: Checked) -> List<Point> {
   parsed.points
 }
 
-pub fn read_points(path: Path?) -> List<Point> {
-  read_all(io.reader_or_stdin(path), points => points.list())
+pub fn read_points(path: Path?) -> List<Point> { collect(io.reader_or_stdin(path)).0 }
+
+fn collect(take reader: io.Reader) -> (List<Point>, Stream) {
+  // All of the input is read, and the pieces' points are joined in order.
+  claim if succeeds {
+    result.1.is_drained and identical(result.0, result.1.given.flat_map(text => points_in(text)))
+  }
+
+  var stream = Stream(reader), progress = Progress<Point> {}
+  if stream.next() is some(text) { progress.add(parse(text, points => copy points)) }
+  prove identical(progress.kept, stream.given.flat_map(text => points_in(text)))
+  read_rest(stream, progress, points => copy points)
 }
 
 fn results(points: [Point]) -> List<u8> { listing.text(points, sweep.values(points)) }
@@ -120,20 +159,16 @@ fn Progress.add(edit self, take outcome: Outcome<T>) {
   }
 }
 
-// Reads the input once, and returns all that `keep` makes of each piece's points.
-inline fn read_all<T: Copy + Owned>(
-  take reader: io.Reader,
+// Reads what follows the first piece, and returns all that `keep` has made of the pieces' points.
+// The first is read by itself, since starting the cores takes longer than a small sweep does.
+inline fn read_rest<T: Copy + Owned>(
+  take stream: Stream,
+  take progress: Progress<T>,
   keep: concurrent fn([Point]) -> List<T>,
-) -> List<T> {
-  claim never uses Stdout
+) -> (List<T>, Stream) {
+  if stream.has_ended() { return (progress.kept, stream) }
 
-  var stream = Stream(reader), progress = Progress<T> {}
-
-  // Starting the cores takes longer than a small sweep does.
-  if stream.next() is some(text) { progress.add(parse(text, keep)) }
-  if stream.has_ended() { return progress.kept }
-
-  (finished, _) = cores.fold_stream(
+  (finished, drained) = cores.fold_stream(
     stream,
     Stream.next,
     :in_order,
@@ -141,11 +176,14 @@ inline fn read_all<T: Copy + Owned>(
     text => parse(text, keep),
     Progress.add,
   )
-  finished.kept
+  (finished.kept, drained)
 }
 
 fn parse<T: Owned>(text: [u8], keep: fn([Point]) -> List<T>) -> Outcome<T> {
+  claim (result is :good(_, _)) == observations.parse(text) succeeds
+
   parsed = observations.parse(text) catch line { return :bad(line) }
+  prove identical(parsed.points, points_in(text))
   :good(parsed.line_count, keep(parsed.points))
 }
 
