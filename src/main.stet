@@ -4,7 +4,7 @@ import io
 import ./benchmark
 import ./branch_map
 import ./drawdown
-import ./grid { Point }
+import ./grid { Branch, Point }
 import ./pipeline
 import ./seam_report
 import ./seams
@@ -33,8 +33,8 @@ fn print_batches(points: [Point]) {
 }
 
 // Returns the exit code, which is 1 if an error is above the stated one.
-fn print_seams() -> u8 {
-  findings = seams.find().flat_map(seam => seams.measure(seam, well.value_by))
+fn print_seams(evaluate: fn(Branch, Point) -> F64) -> u8 {
+  findings = seams.find().flat_map(seam => seams.measure(seam, evaluate))
   io.write_stdout(seam_report.text(findings))
   if seam_report.is_within_tolerance(findings) { 0 } else { 1 }
 }
@@ -44,29 +44,32 @@ fn print_times() {
   io.write_stdout(benchmark.text(sweeps.size, benchmark.measure(sweeps)))
 }
 
-fn print_report() -> u8 {
+fn print_report(evaluate: fn(Branch, Point) -> F64) -> u8 {
   io.write_stdout(branch_map.text() + "\n")
-  exit_code = print_seams()
+  exit_code = print_seams(evaluate)
   io.write_stdout("\n")
   print_times()
   exit_code
 }
 
-fn run(command: Command) -> u8 {
+fn run(command: Command, evaluate: fn(Branch, Point) -> F64) -> u8 {
   match command {
     :at(u, r_over_b) => io.write_stdout("{well.value(grid.point(u, r_over_b))}\n")
     :sweep(file) => pipeline.print_values(file?.path())
     :batches(file) => print_batches(pipeline.read_points(file?.path()))
     :map => io.write_stdout(branch_map.text())
-    :seams => return print_seams()
+    :seams => return print_seams(evaluate)
     :time => print_times()
-    :report => return print_report()
+    :report => return print_report(evaluate)
   }
 
   0
 }
 
-fn main() -> u8 {
+// The seams are measured on `evaluate`, so that a test can have them fail.
+fn run_with(evaluate: fn(Branch, Point) -> F64) -> u8 {
   options = cli.read<Options>("leaky") catch e { return cli.report(e) }
-  run(options.command else :report) catch e { return io.report(2, "leaky: {e}") }
+  run(options.command else :report, evaluate) catch e { return io.report(2, "leaky: {e}") }
 }
+
+fn main() -> u8 { run_with(well.value_by) }

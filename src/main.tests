@@ -120,3 +120,23 @@ test "the first bad line of a long sweep is named, whichever piece is parsed fir
     expect run_command("sweep", input: text) == expected
   })
 }
+
+// The program, with one branch slightly wrong on the far side of its last seam.
+fn spoiled_main() -> u8 {
+  run_with((branch, point) => {
+    is_spoiled = branch == :quadrature and point.r_over_b == 16.0
+    well.value_by(branch, point) * if is_spoiled { 1.0 + 2e-12 } else { 1.0 }
+  })
+}
+
+test "a seam that's above the stated error is reported, with exit code 1" with scenarios {
+  set_time_limit(120s)
+  scenarios.run(spoiled_main, autostart: false, () => {
+    CommandResult { exit_code, stdout, stderr } = run_command(each("seams", ""))
+    expect (exit_code, stderr) == (1, "")
+    expect stdout.contains("\nFAILED: some are above the stated relative error of 1e-12.\n")
+    rows = stdout.lines().filter(line => line.contains("2.0e-12") or line.contains("2.1e-12"))
+    expect rows.map(row => row.words().list()[..8].join(" "))
+      == ["r/B = 16, u < 32 above quadrature"]
+  })
+}

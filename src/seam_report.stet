@@ -6,6 +6,8 @@ import ./seams { Finding, Seam }
 import ./well { tolerance }
 
 pub fn is_within_tolerance(findings: [Finding]) -> Bool {
+  claim result == every finding in findings { finding.error <= 1e-12 }
+
   findings.all(finding => finding.error <= tolerance)
 }
 
