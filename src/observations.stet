@@ -88,8 +88,6 @@ proof fn run_is_good(first: [u8], ending: runs.Ending, line: [u8]) {
     first[runs.numeral_size(first)..] == ending.bytes()
   claim if ending.follows_safe(line) and is_read_soundly(line) { is_good(line) }
 
-  prove first.trim_start_chars(whitespace) == first and not is_blank(first)
-
   if ending.follows_safe(line) { prove line.trim_start_chars(whitespace) == line }
 }
 
@@ -131,9 +129,6 @@ proof fn run_is_read(
     first[runs.numeral_size(first)..] == ending.bytes()
   require ending.follows_decimal(line), identical(point.r_over_b, first_point.r_over_b)
   claim not is_blank(line) and is_read_from(line, point)
-
-  prove first.trim_start_chars(whitespace) == first
-  prove line.trim_start_chars(whitespace) == line
 }
 
 // What passes the first reading of a file can be parsed at the second.

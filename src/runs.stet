@@ -198,7 +198,6 @@ inline fn Numeral.shape(self, window: [u8]) -> Shape? {
   spec numeral = window[..@size]
   prove whole <= end <= @size
   prove every k in 0..whole { '0' <= numeral[k] <= '9' }
-  prove whole == decimals.whole_size(numeral)
   prove every k in whole + 1..end { '0' <= numeral[k] <= '9' }
   prove end == decimals.mantissa_end(numeral)
   if end == @size { return Shape { whole, count, exponent: whole - most_digits } }
@@ -225,17 +224,10 @@ pub simd fn count_good(text: [u8], bounds: [Size], ending: Ending) -> Size {
   }
 
   for number in 0..bounds.size - 1 {
-    invariant every k in 0..number {
-      bounds[k] <= bounds[k + 1] <= text.size
-        and ending.follows_safe(text[bounds[k]..bounds[k + 1]])
-    }
-
     numeral = ending.numeral_of(text, bounds[number], bounds[number + 1]) else return number
     window = text[bounds[number]..][..window_size]
     spec line = text[bounds[number]..bounds[number + 1]]
-    prove line[..numeral.size] == window[..numeral.size]
     if numeral.is_usual(window) and window[numeral.size - 1] > '0' {
-      proof usual_is_safe(line[..numeral.size])
       proof decimal_is_followed(ending, line, numeral.size)
       continue
     }
@@ -311,8 +303,6 @@ inline fn read_exponent(text: [u8]) -> (Int, Int)? {
   start = Int(text[0] == '-' or text[0] == '+')
   var value = 0, end = start
   while end < start + 3 and text[end].is_digit() {
-    invariant value == decimals.number_in(text, start, end)
-
     value = 10 * value + Int(text[end] - '0')
     end += 1
   }
@@ -375,7 +365,6 @@ inline fn Block.convert_row(edit self, start: Int) -> Int {
   var least = [0.0; lanes], most = [0.0; lanes]
   for lane in 0..lanes {
     invariant every k in 0..lane { identical(@numbers[start + k], least[k]) }
-    invariant every k in 0..start { identical(@numbers[k], old @numbers[k]) }
 
     top = to_float(eights[4 * lane])
     first = top * 1e16
@@ -408,16 +397,6 @@ proof fn number_moves(part: [u8], text: [u8], offset: Int, from: Int, to: Int) {
   if from < to { number_moves(part, text, offset, from, to - 1) }
 }
 
-proof fn usual_is_safe(numeral: [u8]) {
-  require 2 <= numeral.size <= most_digits + 1, '1' <= numeral[numeral.size - 1] <= '9'
-  require Shape { whole: 1, count: numeral.size - 1, exponent: 1 - most_digits }.describes(numeral)
-  require numeral[1] == '.'
-  claim decimals.is_safe(numeral)
-
-  prove decimals.mantissa_end(numeral) == numeral.size
-  prove decimals.place_of(numeral, numeral.size - 1) >= -300
-}
-
 proof fn shape_is_safe(shape: Shape, window: [u8], size: Int) {
   require window.size == window_size, 1 <= size <= width, shape.describes(window[..size])
   require shape.is_in_domain(window)
@@ -427,8 +406,4 @@ proof fn shape_is_safe(shape: Shape, window: [u8], size: Int) {
 proof fn decimal_is_followed(ending: Ending, line: [u8], size: Int) {
   require 0 < size <= line.size, decimals.is_decimal(line[..size]), line[size..] == ending.bytes()
   claim numeral_size(line) == size and ending.follows_decimal(line)
-
-  prove every k in 0..size { numeral_bytes.has(line[..size][k]) }
-  prove line[size] == ending.bytes()[0]
-  prove not numeral_bytes.has(line[size])
 }

@@ -79,7 +79,6 @@ pub fn values(points: [Point]) -> List<F64> {
   var out = List.filled(points.size, 0.0)
   batches = split(points)
   for k, Batch { branch, start, end } in batches {
-    invariant out.size == points.size
     invariant every at in visited(batches[..k]) {
       0 <= at < points.size
         and identical(out[at], well.scalar_value(points[at].branch(), points[at]))

@@ -62,10 +62,7 @@ proof fn later_terms_are_dropped(start: F64, ratio: F64, k: Int, count: Int) {
   require 1 <= k < terms, k <= count <= terms, not is_kept(k, ratio)
   claim identical(scalar_sum(start, ratio, count).total, scalar_sum(start, ratio, k).total)
 
-  if count > k {
-    prove not is_kept(count - 1, ratio)
-    later_terms_are_dropped(start, ratio, k, count - 1)
-  }
+  if count > k { later_terms_are_dropped(start, ratio, k, count - 1) }
 }
 
 spec fn scalar_e1(x: F64, decay: F64) -> F64 {
