@@ -55,6 +55,7 @@ spec fn end_before(ends: [Size], k: Int, at: Int) -> Int {
   if 0 < k <= ends.size { ends[k - 1] } else { at }
 }
 
+// Are these the ends of the first `count` lines that end in the block at `at`?
 spec fn are_ends(text: [u8], at: Int, ends: [Size], count: Int) -> Bool {
   0 <= count <= ends.size and every k in 0..count {
     at < ends[k] <= at + 64

@@ -56,6 +56,7 @@ fn hold(take reader: io.Reader) -> (List<Packed>, Stream) {
   read_rest(stream, progress, points => [Packed(points)])
 }
 
+// The points that a piece is parsed to.
 spec fn points_in(text: [u8]) -> [Point] {
   opaque
 
@@ -183,6 +184,8 @@ fn parse<T: Owned>(text: [u8], keep: fn([Point]) -> List<T>) -> Outcome<T> {
   claim (result is :good(_, _)) == observations.parse(text) succeeds
 
   parsed = observations.parse(text) catch line { return :bad(line) }
+
+  // The claims on `hold` and `collect` rest on this step.
   prove identical(parsed.points, points_in(text))
   :good(parsed.line_count, keep(parsed.points))
 }

@@ -8,6 +8,8 @@ import ./grid { Point }
 import ./powers
 import ./wide { Wide }
 
+part proofs/runs
+
 // A numeral and an ending may each have this many bytes.
 const width = 32
 type EndingSize = Int where 1 <= it <= width
@@ -36,11 +38,12 @@ pub spec fn Ending.follows_decimal(self, line: [u8]) -> Bool {
   size > 0 and decimals.is_decimal(line[..size]) and line[size..] == @bytes()
 }
 
+// The same, of the line from `start` to `end`.
 pub spec fn Ending.ends_line(self, text: [u8], start: Int, end: Int) -> Bool {
   0 <= start <= end <= text.size and @follows_decimal(text[start..end])
 }
 
-// Is that decimal also in the domain?
+// Is the line's decimal also in the domain?
 pub spec fn Ending.follows_safe(self, line: [u8]) -> Bool {
   @follows_decimal(line) and decimals.is_safe(line[..numeral_size(line)])
 }
@@ -172,6 +175,7 @@ inline fn Numeral.is_usual(self, window: [u8]) -> Bool {
 data Shape { whole: DigitCount, count: DigitCount, exponent: powers.Exponent }
 type DigitCount = Int where 0 <= it <= most_digits
 
+// Is the numeral a decimal of this shape?
 spec fn Shape.describes(self, numeral: [u8]) -> Bool {
   end = decimals.mantissa_end(numeral)
   @count > 0
@@ -387,23 +391,4 @@ inline fn Block.convert_row(edit self, start: Int) -> Int {
       not ((least[lane] == most[lane]) & (least[lane] > 0.0) & (least[lane] < grid.axis_end))
     })
     .trailing_zeros()
-}
-
-proof fn number_moves(part: [u8], text: [u8], offset: Int, from: Int, to: Int) {
-  require 0 <= from <= to <= part.size, 0 <= offset, offset + to <= text.size
-  require every k in from..to { part[k] == text[offset + k] }
-  claim decimals.number_in(part, from, to) == decimals.number_in(text, offset + from, offset + to)
-
-  if from < to { number_moves(part, text, offset, from, to - 1) }
-}
-
-proof fn shape_is_safe(shape: Shape, window: [u8], size: Int) {
-  require window.size == window_size, 1 <= size <= width, shape.describes(window[..size])
-  require shape.is_in_domain(window)
-  claim decimals.is_safe(window[..size])
-}
-
-proof fn decimal_is_followed(ending: Ending, line: [u8], size: Int) {
-  require 0 < size <= line.size, decimals.is_decimal(line[..size]), line[size..] == ending.bytes()
-  claim numeral_size(line) == size and ending.follows_decimal(line)
 }
