@@ -49,20 +49,44 @@ observations from a pipe are held in memory. `STET_CORES` limits the number of c
 **Proved:**
 - A point is accepted, unchanged, exactly when it's in the domain above.
 - Every cell has exactly one branch, and every point gets the branch that the table above gives it.
-- Each batch lies within one branch, and together the batches cover every observation that was
-  split exactly once, in its original order. `sweep` splits a piece of its input at a time. That the
-  pieces make up the input, and come out in order, is only tested.
-- A piece has as many values as observations. That they're the right ones is only tested.
+- Each batch lies within one branch, and together the batches cover every observation that was split
+  exactly once, in its original order. `batches` splits the whole sweep, and `sweep` a piece at a
+  time.
+- Each observation of a piece is evaluated by its own branch, in its own place, and gets bit for bit
+  the value that it has by itself. That this value is close to W is only tested.
+- The pieces of a file or a pipe are whole lines, and make up the input, less a byte-order mark.
+  This supposes that the input doesn't change while it's read.
+- Every piece of a large file is checked, and then has its turn to be printed, once and in order.
+  Any other input is read to its end, and its pieces' points are held in order, and come back bit
+  for bit. That the cores hand their results over in order is taken from the library.
+- Each line of a piece that isn't blank or a comment gives one point, in order, with that line's
+  r/B. No good line is refused, and no text makes the parser panic. Its fast path takes only
+  decimals, and leaves a u that it finds outside the domain to the plain one. That it works out the
+  right u is only tested.
+- The quick check of a large file refuses a piece's first bad line, and what it passes can be
+  parsed. This supposes that the library reads a decimal from 1e-300 to 500 as a number in the
+  domain, which is tested.
+
+These proofs are of the stages. The few lines that hand one stage's result to the next are only
+tested, on whole runs.
 
 **Only tested:**
 - The error bound. It's compared with the reference at every cell's corners, at points inside the
-  cells, and for both branches on both sides of every seam. The worst error seen is 7e-14.
-- The reference itself, a double-double integration that agrees with mpmath to 24 digits at 18 points.
+  cells, and for both branches on both sides of every seam. The worst error seen is 7e-14. The built
+  program's sweeps are also compared with 277 values from mpmath.
+- The reference itself, a double-double integration that agrees with mpmath to 24 digits at 18
+  points.
 - At r/B = 0, W is the Theis well function to the same relative error, in every power of 2 of u.
-- An observation has exactly the same value in any sweep as it has by itself.
-- Reading and printing sweeps. The vector code is compared with plain versions that use the
-  library's conversions, on real, generated and damaged input.
-- Finding the seams, and printing the reports.
+- Taking the steady value at late times changes no bit of W, and nor does dropping the series' last
+  terms. Both are tried at their thresholds, the first in each branch and across its range of r/B.
+- The forms that a line may take, the reading and spelling of numbers, and the numbering of lines
+  from piece to piece. They're compared with plain versions that use the library's conversions, on
+  real, generated and damaged input.
+- Finding and measuring the seams, printing the reports, and the exit codes. For code 1, the program
+  is run with a branch that's spoiled on one seam.
 
 **Checked at run time:** `seams` and the whole report measure the seams again on your machine. The
-second reading of a file is compared with the first, by a checksum of each piece.
+second reading of a file is compared with the first, by a CRC-64 of each piece.
+
+A change to a branch's arithmetic has to be made in its scalar version too, in src/scalar/, which
+the proof of the values compares it with.
