@@ -76,6 +76,14 @@ test "a byte-order mark is dropped at the start, and nowhere else" with scenario
   })
 }
 
+test "lines that end in CR alone are refused, and aren't lost in a comment" with scenarios {
+  (command, text) = (each("sweep", "batches"), each("# u r/B\r4 1\r2 1\r", "4 1 # noon\r2 1\r"))
+  with_tool(() => {
+    expect run_command(command, input: text)
+      == refusal("line 1: expected LF or CR LF to end the line, and not CR alone")
+  })
+}
+
 // About 400 KB, which is several pieces, and is enough for a file to be read twice.
 fn long_sweep() -> Text {
   var text = "# u r/B\n"
