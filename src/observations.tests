@@ -143,6 +143,44 @@ test "generated sweeps are parsed alike, whole or damaged" (seed: u32, damage: (
   expect is_plain(text)
 }
 
+// What someone may have put on a line, and how their editor or logger may have ended it.
+type Written = blank | heading | readings(Point, count: u8) | remark(Point)
+
+table LineEnd | text: Str | is_supported: Bool {
+  lf          | "\n"      | true
+  cr_lf       | "\r\n"    | true
+  cr_cr_lf    | "\r\r\n"  | true
+  lf_cr       | "\n\r"    | true
+  cr          | "\r"      | false
+}
+
+// This asks neither parser what a line is, so it doesn't share their mistakes.
+test "a sweep gives just the observations that were written, unless it's refused" (
+  parts: List<(Written, LineEnd)>,
+) {
+  var text = "", written = List<Point>()
+  for (part, end) in parts {
+    (line, points) = match part {
+      :blank => ("", List<Point>())
+      :heading => ("# u r/B", List<Point>())
+      :readings(point, count) => ("{point.u} {point.r_over_b}", List.filled(1 + count % 20, point))
+      :remark(point) => ("{point.u},{point.r_over_b} # noon", List.filled(1, point))
+    }
+
+    text.add("{line}{end.text}".repeat(max(points.size, 1)))
+    written.append(points)
+  }
+
+  parsed = parse(text) catch _ {
+    expect parts.any(((_, end)) => not end.is_supported)
+    expect check(text) fails BadLine { .. }
+    return
+  }
+
+  expect parsed.points == written
+  expect check(text) == parsed.line_count
+}
+
 test "every short line of the bytes that matter is parsed alike" {
   alphabet = "1.e-, \t#x".bytes
   for size in 0..=5 {
