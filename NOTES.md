@@ -26,6 +26,7 @@
   `sweep` also ends one with each piece of its input, which changes no value.
 - A point on a seam belongs to the cell above it.
 - A sweep with a bad line prints no values, and the message names the first such line.
+- A CR with more text on both sides of it in the same line makes that line bad, even in a comment.
 - If a file is rewritten or shortened between its two readings, the output stops before the first
   piece that differs, and the exit code is 2. Lines that are added after it's opened are left out.
 - A number that's too small for a double is read as 0.

@@ -26,7 +26,8 @@ Build it with `stet build -o tmp/leaky`.
     tmp/leaky batches tmp/well.txt    # "1 1 quadrature" and "2 3 series"
 
 A sweep comes from a file or standard input. Each line has u and r/B, parted by spaces, tabs or a
-comma. Blank lines are skipped, and `#` starts a comment.
+comma. Blank lines are skipped, and `#` starts a comment. Lines end in LF or CR LF, and a sweep whose
+lines end in CR alone is refused.
 
 The exit code is 1 if a seam's error is above the stated one, and 2 if the input is bad, or can't be
 read, or the output can't be written.

@@ -7,12 +7,13 @@ import ./runs
 part proofs/observations
 
 pub data BadLine { number: Int, reason: Reason }
-pub type Reason = not_two_numbers | outside(grid.OutsideDomain)
+pub type Reason = not_two_numbers | lone_cr | outside(grid.OutsideDomain)
 
 pub BadLine is Shown {
   fn text(self) -> LogLine {
     match @reason {
       :not_two_numbers => "line {@number}: expected two numbers, u and r/B"
+      :lone_cr => "line {@number}: expected LF or CR LF to end the line, and not CR alone"
       :outside(problem) => "line {@number}: {problem}"
     }
   }
@@ -28,14 +29,18 @@ pub fn parse_line(line: [u8], number: Int) -> Point? {
   claim if succeeds and result is some(point) { is_read_from(line, point) }
 
   content = line.trim_start_chars(whitespace)
+  size = content.skip(0, runs.numeral_bytes)
+  if has_lone_cr(content[size..]) { fail BadLine { number, reason: :lone_cr } }
   if content.is_empty() or content[0] == '#' { return none }
 
-  size = content.skip(0, runs.numeral_bytes)
   (some(u), some(r_over_b)) = (content[..size].to_float(), r_over_b_in(content[size..]))
     else fail BadLine { number, reason: :not_two_numbers }
 
   grid.point(u, r_over_b) catch problem { fail BadLine { number, reason: :outside(problem) } }
 }
+
+// What follows such a CR was meant as another line, and a comment would swallow it.
+fn has_lone_cr(ending: [u8]) -> Bool { ending.trim_end().has('\r') }
 
 // Reads all that follows u. A third field stays in the second, which then isn't a number.
 fn r_over_b_in(ending: [u8]) -> F64? {

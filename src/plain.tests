@@ -13,6 +13,8 @@ pub fn parse(text: [u8]) -> Parsed {
 }
 
 fn parse_line(line: [u8], number: Int) -> Point? {
+  if line.trim().has('\r') { fail BadLine { number, reason: :lone_cr } }
+
   content = line.cut('#').0.trim()
   if content.is_empty() { return none }
 

@@ -6,12 +6,14 @@ spec fn is_blank(line: [u8]) -> Bool {
   content.size == 0 or content[0] == '#'
 }
 
-// Is the line blank, or a point in the domain, as the library reads its numbers?
+// Is it just one line, and blank or a point in the domain, as the library reads its numbers?
 spec fn is_good(line: [u8]) -> Bool {
   opaque
 
   content = line.trim_start_chars(whitespace)
   size = runs.numeral_size(content)
+  if has_lone_cr(content[size..]) { return false }
+
   is_blank(line)
     or (is_u(content[..size])
       and r_over_b_in(content[size..]) is some(r_over_b)
