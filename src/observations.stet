@@ -26,7 +26,9 @@ pub fn parse_line(line: [u8], number: Int) -> Point? {
   claim if fails bad { bad.number == number }
   claim succeeds == is_good(line)
   claim if succeeds { (result is none) == is_blank(line) }
-  claim if succeeds and result is some(point) { is_read_from(line, point) }
+  claim if succeeds and result is some(point) {
+    is_read_from(line, point) and u_in(line) is some(u) and identical(point.u, u)
+  }
 
   content = line.trim_start_chars(whitespace)
   size = content.skip(0, runs.numeral_bytes)

@@ -22,6 +22,12 @@ spec fn is_good(line: [u8]) -> Bool {
 
 spec fn is_u(numeral: [u8]) -> Bool { numeral.to_float() is some(u) and 0.0 < u < 512.0 }
 
+// The number that the line begins with, as the library reads it.
+spec fn u_in(line: [u8]) -> F64? {
+  content = line.trim_start_chars(whitespace)
+  content[..runs.numeral_size(content)].to_float()
+}
+
 // The lines are numbered from 1.
 spec fn line_at(text: [u8], bounds: [Size], number: Int) -> [u8] {
   if 0 < number < bounds.size and bounds[number - 1] <= bounds[number] <= text.size {
