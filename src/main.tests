@@ -126,6 +126,7 @@ test "the first bad line of a long sweep is named, whichever piece is parsed fir
     write_file("in", text)
     expect run_command("sweep in") == expected
     expect run_command("sweep", input: text) == expected
+    expect run_command("batches in") == expected
   })
 }
 

@@ -45,6 +45,11 @@ fn hold(take reader: io.Reader) -> (List<Packed>, Stream) {
       )
   }
 
+  // No piece with a bad line is passed over.
+  claim if succeeds {
+    every text in result.1.given { is_parsed(text) }
+  }
+
   claim never uses Stdout
 
   var stream = Stream(reader), progress = Progress<Packed> {}
@@ -54,6 +59,13 @@ fn hold(take reader: io.Reader) -> (List<Packed>, Stream) {
     stream.given.map(text => points_in(text)),
   )
   read_rest(stream, progress, points => [Packed(points)])
+}
+
+// Can the piece be parsed?
+spec fn is_parsed(text: [u8]) -> Bool {
+  opaque
+
+  text.size <= Size.max_items() and observations.parse(text) succeeds
 }
 
 // The points that a piece is parsed to.
@@ -136,6 +148,11 @@ fn collect(take reader: io.Reader) -> (List<Point>, Stream) {
     result.1.is_drained and identical(result.0, result.1.given.flat_map(text => points_in(text)))
   }
 
+  // No piece with a bad line is passed over.
+  claim if succeeds {
+    every text in result.1.given { is_parsed(text) }
+  }
+
   var stream = Stream(reader), progress = Progress<Point> {}
   if stream.next() is some(text) { progress.add(parse(text, points => copy points)) }
   prove identical(progress.kept, stream.given.flat_map(text => points_in(text)))
@@ -186,7 +203,7 @@ fn parse<T: Owned>(text: [u8], keep: fn([Point]) -> List<T>) -> Outcome<T> {
   parsed = observations.parse(text) catch line { return :bad(line) }
 
   // The claims on `hold` and `collect` rest on this step.
-  prove identical(parsed.points, points_in(text))
+  prove is_parsed(text) and identical(parsed.points, points_in(text))
   :good(parsed.line_count, keep(parsed.points))
 }
 
