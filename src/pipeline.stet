@@ -8,8 +8,11 @@ import ./packed { Packed }
 import ./pieces { Sliced, Stream }
 import ./sweep
 
-// The whole sweep is checked before anything is printed, so a bad line can't leave half a curve.
 pub fn print_values(path: Path?) {
+  // The whole sweep is checked before anything is printed, so a bad line can't leave half a curve.
+  claim before Printed.add(_, _) { check_all returned _ or hold returned _ }
+  claim never uses Stdout except [Printed.add]
+
   opened = if path is some(name) { io.open(name) } else { io.open_stdin() }
   file = take opened else return print_held(io.stdin())
   if can_read_twice(file.stat()) {
