@@ -5,6 +5,8 @@ Evaluates the Hantush leaky well function
     W(u, r/B) = integral from u to infinity of exp(-y - (r/B)^2 / 4y) / y dy
 
 to a **relative error of 1e-12**, for 0 < u < 512 and 0 ≤ r/B < 512. Any other point is refused.
+The error is measured at the doubles nearest to the numbers that you give. That only matters for a u
+below 1e-314, where a double has few digits.
 
 Each point is placed on a grid of cells that span a factor of 2, and its cell chooses the branch:
 
@@ -30,7 +32,8 @@ comma. Blank lines are skipped, and `#` starts a comment. Lines end in LF or CR 
 lines end in CR alone is refused.
 
 The exit code is 1 if a seam's error is above the stated one, and 2 if the input is bad, or can't be
-read, or the output can't be written.
+read, or the output can't be written. But if their reader leaves early, as `head` does, `sweep` and
+`batches` end quietly with 141. So does `--help`, which gives 101 if its output is lost otherwise.
 
 ## Speed
 A sweep is cut into pieces, which are parsed, evaluated and printed on all cores, in vector
@@ -58,12 +61,14 @@ observations from a pipe are held in memory. `STET_CORES` limits the number of c
 - The pieces of a file or a pipe are whole lines, and make up the input, less a byte-order mark.
   This supposes that the input doesn't change while it's read.
 - Every piece of a large file is checked, and then has its turn to be printed, once and in order.
-  Any other input is read to its end, and its pieces' points are held in order, and come back bit
-  for bit. That the cores hand their results over in order is taken from the library.
+  Any other input is read to its end, and is refused if a piece can't be parsed. Its pieces' points
+  are held in order, and come back bit for bit. Either way, `sweep` prints nothing until the last
+  piece has passed. That the cores hand their results over in order is taken from the library, and
+  that what's printed in a piece's turn is its results is only tested.
 - Each line of a piece that isn't blank or a comment gives one point, in order, with that line's
-  r/B. No good line is refused, and no text makes the parser panic. Its fast path takes only
-  decimals, and leaves a u that it finds outside the domain to the plain one. That it works out the
-  right u is only tested.
+  r/B. No good line is refused, and no text makes the parser panic. Its plain path gives the line's
+  u as the library reads it. Its fast path takes only decimals, and leaves a u that it finds outside
+  the domain to the plain one. That the fast path works out the right u is only tested.
 - The quick check of a large file refuses a piece's first bad line, and what it passes can be
   parsed. This supposes that the library reads a decimal from 1e-300 to 500 as a number in the
   domain, which is tested.
@@ -73,8 +78,9 @@ tested, on whole runs.
 
 **Only tested:**
 - The error bound. It's compared with the reference at every cell's corners, at points inside the
-  cells, and for both branches on both sides of every seam. The worst error seen is 7e-14. The built
-  program's sweeps are also compared with 277 values from mpmath.
+  cells, and for both branches on both sides of every seam. The worst error seen, in these tests
+  and at two million random points, is 9e-14. The built program's sweeps are also compared with 277
+  values from mpmath.
 - The reference itself, a double-double integration that agrees with mpmath to 24 digits at 18
   points.
 - At r/B = 0, W is the Theis well function to the same relative error, in every power of 2 of u.
@@ -82,7 +88,8 @@ tested, on whole runs.
   terms. Both are tried at their thresholds, the first in each branch and across its range of r/B.
 - The forms that a line may take, the reading and spelling of numbers, and the numbering of lines
   from piece to piece. They're compared with plain versions that use the library's conversions, on
-  real, generated and damaged input.
+  real, generated and damaged input. Generated sweeps with mixed line ends are also compared with
+  the points that they were written from.
 - Finding and measuring the seams, printing the reports, and the exit codes. For code 1, the program
   is run with a branch that's spoiled on one seam.
 

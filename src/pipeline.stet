@@ -85,9 +85,10 @@ spec fn points_in(text: [u8]) -> [Point] {
 // Between the two readings, only a checksum of each piece is kept.
 data Checked { start: Size, checksum: u64 }
 
-// Returns where the pieces that it printed start.
+// Returns where the pieces start, in the order that they had their turns.
 fn print_reading_twice(file: Sliced) -> ProofOnly<List<Size>> {
-  // Every piece of the file is printed once, in order.
+  // Every piece of the file has its turn to be printed, once and in order. That the text which is
+  // printed then is its results is only tested.
   claim if succeeds { result == file.starts() }
 
   printed = print_in_order(check_all(file), piece => reread(file, piece))
@@ -210,7 +211,7 @@ fn parse<T: Owned>(text: [u8], keep: fn([Point]) -> List<T>) -> Outcome<T> {
   :good(parsed.line_count, keep(parsed.points))
 }
 
-// Returns the items whose text it has printed, in the order that it printed them.
+// Prints each item's text, and returns the items in the order that they had their turns.
 inline fn print_in_order<T: Copy + Owned, E: Copy>(
   items: [T],
   text_of: concurrent fn(T) -> List<u8> fails E | io.Error,
