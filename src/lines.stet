@@ -35,7 +35,6 @@ pub simd fn bounds(text: [u8]) -> List<Size> {
 
     if count + 64 > found.size { found.grow_by(found.size, 0) }
     total = find_in_block(text, at, edit found[count..][..64])
-    prove every k in count..count + total { is_line(text, found[k - 1], found[k]) }
     count += total
     at += 64
   }

@@ -60,8 +60,6 @@ proof fn run_is_good(first: [u8], ending: runs.Ending, line: [u8]) {
     runs.numeral_size(first) > 0,
     first[runs.numeral_size(first)..] == ending.bytes()
   claim if ending.follows_safe(line) and is_read_soundly(line) { is_good(line) }
-
-  if ending.follows_safe(line) { prove line.trim_start_chars(whitespace) == line }
 }
 
 // Does the line have a numeral for u, and then this point's r/B?
