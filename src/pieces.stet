@@ -9,7 +9,7 @@ pub spec fn mark_size(input: [u8]) -> Int {
   if input.size >= 3 and input[0] == 0xef and input[1] == 0xbb and input[2] == 0xbf { 3 } else { 0 }
 }
 
-fn skip_mark(text: [u8]) -> Size {
+pub fn skip_mark(text: [u8]) -> Size {
   claim result == mark_size(text)
 
   if text.starts_with(byte_order_mark) { byte_order_mark.size } else { 0 }

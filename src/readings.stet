@@ -1,0 +1,59 @@
+// Reads a pumping test from text: a line for each reading, with r, t and s.
+import ./pieces
+
+// The drawdown at some distance from the pumped well, some time after pumping began.
+pub data Reading { distance: F64, time: F64, drawdown: F64 }
+  where 0.0 < distance <= F64.max_value(), 0.0 <= time <= F64.max_value(), drawdown.is_finite()
+
+pub data BadLine { number: Int, reason: Reason }
+
+pub table Reason    | message: LogLine {
+  not_three_numbers | "expected three finite numbers, r, t and s"
+  lone_cr           | "expected LF or CR LF to end the line, and not CR alone"
+  distance          | "r must be above 0"
+  time              | "t must be at least 0"
+}
+
+pub BadLine is Shown {
+  fn text(self) -> LogLine { "line {@number}: {@reason.message}" }
+}
+
+// Takes the whole input, which may begin with a byte-order mark.
+pub fn parse(input: [u8]) -> List<Reading> {
+  var readings = List<Reading>(), may_be_header = true
+  for at, line in input[pieces.skip_mark(input)..].lines() {
+    // What follows such a CR was meant as another line, and a comment would swallow it.
+    if line.trim().has('\r') { fail BadLine { number: at + 1, reason: :lone_cr } }
+
+    content = line.cut('#').0.trim()
+    if content.is_empty() { continue }
+    is_header = may_be_header and not content.any(byte => byte.is_digit())
+    may_be_header = false
+    if not is_header { readings.push(parse_reading(content, at + 1)) }
+  }
+
+  readings
+}
+
+fn parse_reading(content: [u8], number: Int) -> Reading {
+  (first, after_first) = cut_field(content)
+  (second, third) = cut_field(after_first)
+  (some(distance), some(time), some(drawdown)) = (
+    first.to_float(),
+    second.to_float(),
+    third.to_float(),
+  ) else fail BadLine { number, reason: :not_three_numbers }
+
+  if not (distance > 0.0) { fail BadLine { number, reason: :distance } }
+  if not (time >= 0.0) { fail BadLine { number, reason: :time } }
+  Reading { distance, time, drawdown }
+}
+
+const field_bytes = ascii_set_where(byte => not byte.is_space() and byte != ',')
+
+// Returns the first field, and all that follows the spaces, tabs or comma after it.
+fn cut_field(text: [u8]) -> ([u8], [u8]) {
+  size = text.skip(0, field_bytes)
+  rest = text[size..].trim()
+  (text[..size], (rest.strip_prefix(",") else rest).trim())
+}
