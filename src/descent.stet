@@ -1,0 +1,101 @@
+// Goes downhill from one shape to the nearest least sum, by Gauss-Newton steps in a trust region.
+// The amplitude is solved for at each shape, so only ln a and ln b are stepped.
+import ./columns { dot }
+import ./samples { Evaluation, Samples, Trial }
+import ./type_curve { Shape }
+
+// It first finds the floor of the valley that it's in, at the same b, and then follows the valley.
+pub fn descend(samples: Samples, start: Shape) -> Trial {
+  across = walk(samples, samples.evaluate(start), moves_b: false)
+  walk(samples, across, moves_b: true).trial
+}
+
+// How much a full step from here should take off the sum. At a least sum, it's next to nothing.
+pub fn gain_left(samples: Samples, evaluation: Evaluation) -> F64 {
+  bowl = Bowl(samples, evaluation, moves_b: true)
+  bowl.along_a.powi(2) + bowl.along_b.powi(2)
+}
+
+// Most walks take about ten. One that's cut off here still has some gain left, which shows it.
+const most_steps = 200
+
+fn walk(samples: Samples, take start: Evaluation, moves_b: Bool) -> Evaluation {
+  var here = start, bowl = Bowl(samples, here, moves_b), radius = 0.5
+  for _ in 0..most_steps {
+    Trial { shape, sum, .. } = here.trial
+    rounding = F64.epsilon() * (F64(samples.places.size).sqrt() * sum + sum.sqrt())
+    step = bowl.step_within(radius) else break
+    promised = bowl.gain(step)
+    next = samples.evaluate(Shape { ln_a: shape.ln_a + step.ln_a, ln_b: shape.ln_b + step.ln_b })
+    gained = sum - next.trial.sum
+
+    // The slopes are still right where the sums can't tell, so the last step is taken on trust.
+    if promised <= rounding {
+      return if gained >= -rounding { next } else { here }
+    }
+
+    if gained < 0.25 * promised { radius = step.length() / 4.0 }
+    if gained > 0.75 * promised { radius = max(radius, 3.0 * step.length()) }
+    if gained > 0.0 {
+      here = next
+      bowl = Bowl(samples, here, moves_b)
+    }
+  }
+
+  here
+}
+
+data Step { ln_a: F64, ln_b: F64 }
+
+fn Step.length(self) -> F64 { @ln_a.hypot(@ln_b) }
+
+// The sum near a shape, if the curve were linear. A step (x, y) leaves the squares of
+// along_a - (a x + shared y) and of along_b - b y, and a part that no step can change.
+data Bowl { a: F64, shared: F64, b: F64, along_a: F64, along_b: F64 }
+
+fn Bowl.new(samples: Samples, here: Evaluation, moves_b: Bool) -> Bowl {
+  var (by_a, by_b) = samples.slopes(here)
+  _ = columns.remove_multiple(edit by_a, here.fitted)
+  (a, along_a) = measure(by_a, here.residuals)
+  if not moves_b {
+    return Bowl { a, shared: 0.0, b: 0.0, along_a, along_b: 0.0 }
+  }
+
+  _ = columns.remove_multiple(edit by_b, here.fitted)
+  shared = a * columns.remove_multiple(edit by_b, by_a)
+  (b, along_b) = measure(by_b, here.residuals)
+  Bowl { a, shared, b, along_a, along_b }
+}
+
+// The column's length, and how far the residuals reach along it.
+fn measure(column: [F64], residuals: [F64]) -> (F64, F64) {
+  length = dot(column, column).sqrt()
+  (length, if length > 0.0 { dot(column, residuals) / length } else { 0.0 })
+}
+
+fn Bowl.gain(self, step: Step) -> F64 {
+  (first, second) = (@a * step.ln_a + @shared * step.ln_b, @b * step.ln_b)
+  first * (2.0 * @along_a - first) + second * (2.0 * @along_b - second)
+}
+
+// Levenberg's step, with about the least damping that keeps it within the radius. Returns none if
+// the bowl is level.
+fn Bowl.step_within(self, radius: F64) -> Step? {
+  (pull_a, pull_b) = (@a * @along_a, @shared * @along_a + @b * @along_b)
+
+  // This much is always enough, and each halving at most doubles the step.
+  var damping = pull_a.hypot(pull_b) / radius, found: Step? = none
+  for _ in 0..60 {
+    determinant = (@a * @b).powi(2) + damping * (@a * @a + @shared * @shared + @b * @b + damping)
+    step = Step {
+      ln_a: (@a * @b * (@b * @along_a - @shared * @along_b) + damping * pull_a) / determinant,
+      ln_b: (@a * @a * @b * @along_b + damping * pull_b) / determinant,
+    }
+
+    if not (step.length() <= 1.01 * radius) { break }
+    found = step
+    damping /= 2.0
+  }
+
+  found
+}

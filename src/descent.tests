@@ -1,0 +1,50 @@
+import ./samples { Sample }
+import ./type_curve { Place, ln_zero }
+
+// Two wells, each read at ten times, with drawdowns of a tenth of W.
+fn made_from(shape: Shape) -> List<Sample> {
+  places = List.filled_by(20, k => Place { ln_r: F64(k / 10), ln_t: F64(k % 10) })
+  values = shape.values(places)
+  List.filled_by(20, at => Sample { place: places[at], drawdown: 0.1 * values[at] })
+}
+
+const leaky = Shape { ln_a: -1.0, ln_b: -2.0 }
+
+test "a descent finds the shape and the amplitude that the samples were made from" {
+  samples = Samples(made_from(leaky))
+  found = descend(samples, Shape { ln_a: each(-4.0, 1.0), ln_b: each(-5.0, -1.5) })
+  expect found.shape.ln_a.is_near(-1.0, 1e-12) and found.shape.ln_b.is_near(-2.0, 1e-12)
+  expect found.amplitude.is_near(0.1, 1e-13) and found.sum < 1e-28
+}
+
+test "a Theis curve stays one, and so does steady drawdown" {
+  theis = descend(Samples(made_from(Shape { ..leaky, ln_b: ln_zero })), Shape {
+    ln_a: 2.0,
+    ln_b: ln_zero,
+  })
+
+  expect theis.shape.ln_a.is_near(-1.0, 1e-12) and theis.shape.ln_b == ln_zero
+
+  steady = descend(Samples(made_from(Shape { ..leaky, ln_a: ln_zero })), Shape {
+    ln_a: ln_zero,
+    ln_b: 0.0,
+  })
+
+  expect steady.shape.ln_a == ln_zero and steady.shape.ln_b.is_near(-2.0, 1e-12)
+}
+
+test "a descent on scattered samples ends with no gain left" {
+  var all = made_from(leaky)
+  for at, edit sample in all { sample.drawdown += 0.01 * F64(at * at).sin() }
+  samples = Samples(all)
+  expect gain_left(samples, samples.evaluate(leaky)) > 1e-6
+  expect gain_left(samples, samples.evaluate(descend(samples, leaky).shape)) < 1e-18
+}
+
+test "the amplitude is never negative, and a curve that's 0 everywhere fits nothing" {
+  rising = Samples(made_from(leaky).map(sample => Sample { ..sample, drawdown: -0.5 }))
+  expect descend(rising, leaky) == Trial { shape: leaky, amplitude: 0.0, sum: 5.0 }
+
+  beyond = Shape { ..leaky, ln_a: 20.0 }
+  expect descend(rising, beyond) == Trial { shape: beyond, amplitude: 0.0, sum: 5.0 }
+}

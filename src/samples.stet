@@ -1,0 +1,54 @@
+// The readings as a fit works on them, and how well one shape of curve fits them.
+import ./columns
+import ./type_curve { Place, Shape }
+
+// A sample may be the mean of several readings, and its weight is the square root of their number.
+// Drawdowns are in a unit that keeps them from -1 to 1.
+pub data Sample { place: Place, drawdown: F64, weight: F64 = 1.0 }
+
+pub type Samples {
+  pub readonly places: List<Place>,
+  weights: List<F64>,
+  drawdowns: List<F64>,  // Times their weights
+} where weights.size == places.size, drawdowns.size == places.size
+
+pub fn Samples.new(all: [Sample]) -> Samples {
+  Samples {
+    places: all.map(sample => sample.place),
+    weights: all.map(sample => sample.weight),
+    drawdowns: all.map(sample => sample.weight * sample.drawdown),
+  }
+}
+
+// A shape, the multiple of its W that fits best, and the sum of squared differences that's left.
+// The amplitude is Q / 4 pi T, so it's 0 where the best multiple would be negative.
+pub data Trial { shape: Shape, amplitude: F64, sum: F64 }
+
+// `values` are W, and the other columns are weighted.
+pub data Evaluation { trial: Trial, values: List<F64>, fitted: List<F64>, residuals: List<F64> }
+
+pub fn Samples.evaluate(self, shape: Shape) -> Evaluation {
+  values = shape.values(@places)
+
+  // W may be as small as 1e-281, so it's scaled before it's squared.
+  peak = max(values.max() else 0.0, F64.smallest_normal())
+  var fitted = @weighted(values, 1.0 / peak)
+  overlap = columns.dot(fitted, @drawdowns)
+  height = if overlap > 0.0 { overlap / columns.dot(fitted, fitted) } else { 0.0 }
+  for edit drawdown in fitted { drawdown *= height }
+
+  residuals = List.filled_by(fitted.size, at => @drawdowns[at] - fitted[at])
+  trial = Trial { shape, amplitude: height / peak, sum: columns.dot(residuals, residuals) }
+  Evaluation { trial, values, fitted, residuals }
+}
+
+// The slopes of the fitted column by ln a and by ln b, at a fixed amplitude.
+pub fn Samples.slopes(self, evaluation: Evaluation) -> (List<F64>, List<F64>) {
+  Trial { shape, amplitude, .. } = evaluation.trial
+  slopes = shape.slopes(@places, evaluation.values)
+  (@weighted(slopes.by_a, amplitude), @weighted(slopes.by_b, amplitude))
+}
+
+fn Samples.weighted(self, column: [F64], factor: F64) -> List<F64> {
+  List.filled_by(@weights.size, at => column[at] * factor * @weights[at])
+}
