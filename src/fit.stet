@@ -1,0 +1,143 @@
+// Fits an aquifer to a pumping test, or says why the readings don't determine one.
+import math { pi }
+import ./columns
+import ./descent
+import ./readings { Reading }
+import ./samples { Evaluation, Sample, Samples, Trial }
+import ./search { Ends }
+import ./type_curve { Place, Shape }
+
+// Values are kept as logarithms, since in some units they're outside the range of a double.
+pub data Fit {
+  count: Size,
+  transmissivity: Estimate,
+  storativity: Estimate,
+  leakage_factor: Estimate?,  // A Theis fit has none.
+  ln_rms: F64,
+}
+
+pub data Estimate { ln_value: F64, relative_error: F64 }
+
+pub table NotDetermined | why: LogLine {
+  too_few               | "there are fewer than 4 readings"
+  no_drawdown           | "no reading after pumping began shows a drawdown"
+  steady                | "steady drawdown fits as well, and says nothing of S"
+  no_best               | "there's no single best fit"
+  uncertain             | "a standard error is undefined, or exceeds its value"
+}
+
+pub NotDetermined is Shown {
+  fn text(self) -> LogLine { "not determined: {@why}" }
+}
+
+pub fn fit(rate: F64, readings: [Reading]) -> Fit {
+  require rate > 0.0
+
+  // Sums of floats depend on their order, so the readings are put in one that's their own.
+  fit_sorted(rate, readings.sorted_by(reading => sort_key(reading)))
+}
+
+fn sort_key(reading: Reading) -> (u64, u64, u64) {
+  (reading.distance.ordered_bits(), reading.time.ordered_bits(), reading.drawdown.ordered_bits())
+}
+
+fn fit_sorted(rate: F64, readings: [Reading]) -> Fit {
+  if readings.size < 4 { fail NotDetermined.too_few }
+  if not readings.any(reading => reading.time > 0.0 and reading.drawdown > 0.0) {
+    fail NotDetermined.no_drawdown
+  }
+
+  test = Scaled(readings)
+  found = search.search(test.pumped)
+  is_theis = choose(test, found.steady[0].sum, found.theis[0].sum, found.leaky[0].sum) == :theis
+  ends = if is_theis { found.theis } else { found.leaky }
+  Trial { shape, amplitude, sum } = ends[0]
+  variance = test.variance(sum, if is_theis { 2 } else { 3 })
+
+  samples = Samples(test.pumped)
+  best = samples.evaluate(shape)
+  errors = relative_errors(samples, best, variance, is_theis)
+  if not errors.all(error => error <= 1.0) { fail NotDetermined.uncertain }
+
+  // A descent that ends on a slope was stopped by the cut-off at 512, which no fit can reach.
+  if not (descent.gain_left(samples, best) <= level * variance) { fail NotDetermined.no_best }
+  if has_tie(ends, variance, errors) { fail NotDetermined.no_best }
+
+  ln_t = rate.ln() - (4.0 * pi * amplitude).ln() - test.unit.ln()
+  Fit {
+    count: readings.size,
+    transmissivity: Estimate { ln_value: ln_t, relative_error: errors[0] },
+    storativity: Estimate { ln_value: F64(4).ln() + ln_t + shape.ln_a, relative_error: errors[1] },
+    leakage_factor: errors.get(2)
+      .map(error => Estimate { ln_value: -shape.ln_b, relative_error: error }),
+    ln_rms: ((sum + test.unpumped_sum) / F64(readings.size)).ln() / 2.0 + test.unit.ln(),
+  }
+}
+
+// The readings, with the largest |s| as the unit of drawdown. Those at t = 0 add the same to every
+// fit's sum, so they're kept out of the search.
+data Scaled { count: Size, unit: F64, pumped: List<Sample>, unpumped_sum: F64 }
+
+fn Scaled.new(readings: [Reading]) -> Scaled {
+  unit = readings.map(reading => reading.drawdown.abs()).max() else panic("there are readings")
+  var pumped = List<Sample>(), unpumped_sum = 0.0
+  for reading in readings {
+    drawdown = reading.drawdown / unit
+    if reading.time > 0.0 {
+      pumped.push(Sample { place: place_of(reading), drawdown })
+    } else {
+      unpumped_sum += drawdown * drawdown
+    }
+  }
+
+  Scaled { count: readings.size, unit, pumped, unpumped_sum }
+}
+
+fn place_of(reading: Reading) -> Place {
+  Place { ln_r: reading.distance.ln(), ln_t: reading.time.ln() }
+}
+
+const least_variance = 1e-6 * 1e-6
+
+fn Scaled.variance(self, pumped_sum: F64, values_fitted: Int) -> F64 {
+  max((pumped_sum + @unpumped_sum) / F64(@count - values_fitted), least_variance)
+}
+
+type Kind = theis | leaky
+
+// Takes the least sum that was found for each kind.
+fn choose(test: Scaled, steady: F64, theis: F64, leaky: F64) -> Kind {
+  // The simpler curves are limits of the leaky one, so its least sum is never above theirs.
+  least = min(leaky, min(steady, theis))
+  allowance = 4.0 * test.variance(least, 3)
+  if steady - least <= allowance { fail NotDetermined.steady }
+  if theis - least <= allowance { :theis } else { :leaky }
+}
+
+// The standard errors of ln T, ln S and any ln B, which are those of T, S and B over their values.
+// One that's undefined is infinite.
+fn relative_errors(samples: Samples, best: Evaluation, variance: F64, is_theis: Bool) -> List<F64> {
+  // The amplitude goes as 1 / T, a as S / T, and b as 1 / B. A column's sign makes no difference.
+  (by_a, by_b) = samples.slopes(best)
+  var slopes: List<List<F64>> = [List.filled_by(by_a.size, at => best.fitted[at] + by_a[at]), by_a]
+  if not is_theis { slopes.push(by_b) }
+
+  List.filled_by(slopes.size, at => (variance / columns.own_square(slopes, at)).sqrt())
+}
+
+// A fit with this much of the variance left to gain is within 0.01 of a standard error of the
+// least.
+const level = 1e-4
+
+// Sums that differ by this much of the variance are the same.
+const tie = 1e-6
+
+// Is there a second fit with the same sum, outside the first one's errors?
+fn has_tie(ends: Ends, variance: F64, errors: [F64]) -> Bool {
+  best = ends[0]
+  ends.any(other => {
+    other.sum - best.sum <= tie * variance
+      and ((other.shape.ln_a - best.shape.ln_a).abs() > errors[0] + errors[1]
+        or (errors.get(2) is some(error) and (other.shape.ln_b - best.shape.ln_b).abs() > error))
+  })
+}
