@@ -4,8 +4,11 @@ import io
 import ./benchmark
 import ./branch_map
 import ./drawdown
+import ./fit
+import ./fit_report
 import ./grid { Branch, Point }
 import ./pipeline
+import ./readings
 import ./seam_report
 import ./seams
 import ./sweep
@@ -15,13 +18,16 @@ import ./well
 data Options { command: Command? }
 
 type Command =
-  | at(u: F64, r_over_b: F64)       // print W at one point
-  | sweep(file: cli.FileOrDash?)    // print W for each line "u r/B" of a file, or standard input
+  | at(u: F64, r_over_b: F64)  // print W at one point
+  | sweep(file: cli.FileOrDash?)  // print W for each line "u r/B" of a file, or standard input
   | batches(file: cli.FileOrDash?)  // print the batches that such a sweep is split into
-  | map                             // print the branch of each cell
-  | seams                           // print the worst error along each seam
-  | time                            // print the time per call on realistic sweeps
-  | report                          // print the map, the seams and the times, as with no command
+  | fit(q: Rate, file: cli.FileOrDash?)  // fit an aquifer to lines "r t s", pumped at the rate Q
+  | map  // print the branch of each cell
+  | seams  // print the worst error along each seam
+  | time  // print the time per call on realistic sweeps
+  | report  // print the map, the seams and the times, as with no command
+
+type Rate = F64 where 0.0 < it <= F64.max_value(), "must be finite and above 0"
 
 Options is cli.Cli { command as "COMMAND" }
 
@@ -30,6 +36,15 @@ fn print_batches(points: [Point]) {
   io.with_stdout(add => {
     for batch in sweep.split(points) { add("{batch.start + 1} {batch.end} {batch.branch.name}\n") }
   })
+}
+
+// Returns the exit code, which is 3 if the aquifer is not determined.
+fn print_fit(rate: Rate, path: Path?) -> u8 {
+  input = io.reader_or_stdin(path)
+  all = readings.parse(input.read_all())
+  found = fit.fit(rate, all) catch reason { return io.report(3, "leaky: {reason}") }
+  io.with_stdout(add => add(fit_report.summary(found)))
+  0
 }
 
 // Returns the exit code, which is 1 if an error is above the stated one.
@@ -57,6 +72,7 @@ fn run(command: Command, evaluate: fn(Branch, Point) -> F64) -> u8 {
     :at(u, r_over_b) => io.write_stdout("{well.value(grid.point(u, r_over_b))}\n")
     :sweep(file) => pipeline.print_values(file?.path())
     :batches(file) => print_batches(pipeline.read_points(file?.path()))
+    :fit(rate, file) => return print_fit(rate, file?.path())
     :map => io.write_stdout(branch_map.text())
     :seams => return print_seams(evaluate)
     :time => print_times()
@@ -66,9 +82,18 @@ fn run(command: Command, evaluate: fn(Branch, Point) -> F64) -> u8 {
   0
 }
 
+// A Q such as -inf looks like an option, but has to be named like any other bad one.
+fn report_usage(error: cli.Error) -> u8 {
+  if error.command == "fit" and error.reason is :unknown_option and error.operand_count == 0 {
+    return io.report(2, "leaky: expected a number for Q, and not the option {error.name}")
+  }
+
+  cli.report(error)
+}
+
 // The seams are measured on `evaluate`, so that a test can have them fail.
 fn run_with(evaluate: fn(Branch, Point) -> F64) -> u8 {
-  options = cli.read<Options>("leaky") catch e { return cli.report(e) }
+  options = cli.read<Options>("leaky") catch e { return report_usage(e) }
   run(options.command else :report, evaluate) catch e { return io.report(2, "leaky: {e}") }
 }
 

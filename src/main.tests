@@ -149,3 +149,84 @@ test "a seam that's above the stated error is reported, with exit code 1" with s
       == ["r/B = 16, u < 32 above quadrature"]
   })
 }
+
+const four_wells = """
+  30,0.0153,0.138 30,0.0181,0.141 30,0.0229,0.150 30,0.0292,0.155 30,0.0361,0.163
+  30,0.0458,0.171 30,0.066,0.180 30,0.0868,0.190 30,0.125,0.201 30,0.167,0.210 30,0.208,0.217
+  30,0.25,0.220 30,0.292,0.224 30,0.333,0.228 60,0.0188,0.081 60,0.0236,0.089 60,0.0299,0.094
+  60,0.0368,0.101 60,0.0472,0.109 60,0.0667,0.120 60,0.0882,0.127 60,0.125,0.137
+  60,0.167,0.148 60,0.208,0.155 60,0.25,0.158 60,0.292,0.160 60,0.333,0.164 90,0.0243,0.069
+  90,0.0306,0.077 90,0.0375,0.083 90,0.0468,0.091 90,0.0674,0.100 90,0.0896,0.109
+  90,0.125,0.120 90,0.167,0.129 90,0.208,0.136 90,0.25,0.141 90,0.292,0.142 90,0.333,0.143
+  120,0.025,0.057 120,0.0313,0.063 120,0.0382,0.068 120,0.05,0.075 120,0.0681,0.086
+  120,0.0903,0.092 120,0.125,0.105 120,0.167,0.113 120,0.208,0.122 120,0.25,0.125
+  120,0.292,0.127 120,0.333,0.129
+  """
+
+test "fit prints the leaky aquifer of a spreadsheet's four wells" with scenarios {
+  rows = four_wells.words().list().join("\r\n")
+  expected = "readings 51\nT 1.677e3 4.287e1\nS 1.767e-3 1.131e-4\nB 7.441e2 9.093e1\nc 3.302e2\n"
+    + "rms 5.852e-3\n"
+  with_tool(() => {
+    write_file("test.csv", "\u{feff}distance (m),time (d),drawdown (m)\r\n{rows}\r\n")
+    expect run_command("fit 761 test.csv") == CommandResult { stdout: expected }
+  })
+}
+
+test "fit takes mixed wells and negative drawdowns, in meters and seconds" with scenarios {
+  input = "# meters and seconds\n\n25\t20\t0.064\n110\t20\t-0.002\n25\t45\t0.233\n"
+    + "110\t45\t-0.005\n25\t90\t0.436\n110\t90\t-0.004\n25\t180\t0.65\n110\t180\t0.006\n"
+    + "25\t360\t0.814\n110\t360\t0.028\n25\t720\t0.897\n110\t720\t0.058\n25\t1500\t0.917\n"
+    + "110\t1500\t0.072\n25\t3600\t0.918\n110\t3600\t0.072\n"
+  expected = "readings 16\nT 5.750e-4 4.359e-6\nS 9.963e-5 4.208e-7\nB 4.454e1 3.607e-1\n"
+    + "c 3.450e6\nrms 2.006e-3\n"
+  with_tool(() => {
+    expect run_command("fit 0.004", input: input) == CommandResult { stdout: expected }
+  })
+}
+
+test "fit prints no B or c if the Theis fit is as good" with scenarios {
+  input = "r t s\n40 1 0.142\n40 2 0.213\n40 4 0.309\n40 8 0.391\n40 15 0.487\n40 30 0.58\n"
+    + "40 60 0.668\n40 120 0.767\n40 240 0.863\n40 480 0.952\n"
+  expected =
+    "readings 10\nT 3.180e-1 1.981e-3\nS 2.060e-4 4.680e-6\nB none\nc none\n" + "rms 4.074e-3\n"
+  with_tool(() => {
+    expect run_command("fit 0.55 -", input: input) == CommandResult { stdout: expected }
+  })
+}
+
+fn not_determined(why: Str) -> CommandResult {
+  CommandResult { exit_code: 3, stderr: "leaky: not determined: {why}\n" }
+}
+
+test "fit says why an aquifer is not determined, with exit code 3" with scenarios {
+  steady = "20 2 0.773\n20 3 0.776\n20 4 0.77\n20 5 0.776\n60 2 0.436\n60 3 0.436\n60 4 0.443\n"
+    + "60 5 0.437\n150 2 0.194\n150 3 0.197\n150 4 0.198\n150 5 0.194\n"
+  with_tool(() => {
+    expect run_command("fit 500", input: steady)
+      == not_determined("steady drawdown fits as well, and says nothing of S")
+    for input in ["r,t,s\n20,0.001,0.222\n20,0.01,0.545\n20,0.1,0.755\n", ""] {
+      expect run_command("fit 500", input: input)
+        == not_determined("there are fewer than 4 readings")
+    }
+  })
+}
+
+test "fit names its first bad line" with scenarios {
+  input = "# well A\nr t s\n20 0.001 0.222\n20 0.01 0.545\n\nr t s\n0 0.1 0.755\n20 1 0.772\n"
+  with_tool(() => {
+    expect run_command("fit 500", input: input)
+      == refusal("line 6: expected three finite numbers, r, t and s")
+    expect run_command("fit 500 x") == refusal("\"x\": no such file or folder")
+  })
+}
+
+test "fit names a bad Q" with scenarios {
+  input = "20 0.001 0.222\n20 0.01 0.545\n20 0.1 0.755\n20 1 0.772\n"
+  rate = each("0", "-5", "1e-999", "1e999", "nan", "inf", "-inf", "fast")
+  with_tool(() => {
+    CommandResult { exit_code, stdout, stderr } = run_command("fit {rate}", input: input)
+    expect (exit_code, stdout) == (2, "")
+    expect stderr.contains("Q")
+  })
+}
