@@ -5,7 +5,7 @@ import ./descent
 import ./readings { Reading }
 import ./samples { Evaluation, Sample, Samples, Trial }
 import ./search { Ends }
-import ./type_curve { Place, Shape }
+import ./type_curve { Place, Shape, ln_zero }
 
 // Values are kept as logarithms, since in some units they're outside the range of a double.
 pub data Fit {
@@ -14,6 +14,8 @@ pub data Fit {
   storativity: Estimate,
   leakage_factor: Estimate?,  // A Theis fit has none.
   ln_rms: F64,
+  shape: Shape,
+  ln_amplitude: F64,  // Of Q / 4 pi T
 }
 
 pub data Estimate { ln_value: F64, relative_error: F64 }
@@ -63,7 +65,8 @@ fn fit_sorted(rate: F64, readings: [Reading]) -> Fit {
   if not (descent.gain_left(samples, best) <= level * variance) { fail NotDetermined.no_best }
   if has_tie(ends, variance, errors) { fail NotDetermined.no_best }
 
-  ln_t = rate.ln() - (4.0 * pi * amplitude).ln() - test.unit.ln()
+  ln_amplitude = amplitude.ln() + test.unit.ln()
+  ln_t = rate.ln() - (4.0 * pi).ln() - ln_amplitude
   Fit {
     count: readings.size,
     transmissivity: Estimate { ln_value: ln_t, relative_error: errors[0] },
@@ -71,7 +74,15 @@ fn fit_sorted(rate: F64, readings: [Reading]) -> Fit {
     leakage_factor: errors.get(2)
       .map(error => Estimate { ln_value: -shape.ln_b, relative_error: error }),
     ln_rms: ((sum + test.unpumped_sum) / F64(readings.size)).ln() / 2.0 + test.unit.ln(),
+    shape,
+    ln_amplitude,
   }
+}
+
+// The logarithm of the fitted drawdown at a reading.
+pub fn Fit.ln_drawdown(self, reading: Reading) -> F64 {
+  if reading.time == 0.0 { return ln_zero }
+  @ln_amplitude + @shape.value(place_of(reading)).ln()
 }
 
 // The readings, with the largest |s| as the unit of drawdown. Those at t = 0 add the same to every

@@ -94,3 +94,13 @@ fn Estimate.is_like(self, other: Estimate, ln_unit: F64) -> Bool {
   @ln_value.is_near(other.ln_value + ln_unit, 1e-7)
     and @relative_error.is_near(other.relative_error, 1e-7)
 }
+
+test "the fitted drawdown at each reading is the formula's, for the aquifer that's reported" {
+  early = sand.readings(rate, [120.0], [0.0, 1e-7, 1e-5])
+  readings = scattered(two_wells(each(sand, confined)) + early, 0.002)
+  found = fit(rate, readings)
+  for reading in readings {
+    expected = found.aquifer().drawdown(rate, reading.distance, reading.time)
+    expect found.ln_drawdown(reading).exp().is_near(expected, 1e-11 * expected)
+  }
+}

@@ -1,6 +1,7 @@
 // Lays out a fit.
 import ./figures
 import ./fit { Estimate, Fit }
+import ./readings { Reading }
 
 pub fn summary(found: Fit) -> Text {
   leakage_factor = found.leakage_factor
@@ -20,4 +21,23 @@ pub fn summary(found: Fit) -> Text {
 fn with_error(estimate: Estimate) -> Text {
   Estimate { ln_value, relative_error } = estimate
   "{figures.from_ln(ln_value)} {figures.from_ln(ln_value + relative_error.ln())}"
+}
+
+// A line for each reading: r, t, s, the fitted drawdown, and s minus that.
+pub fn curve(found: Fit, all: [Reading]) -> Text {
+  all.map(reading => curve_line(found, reading)).join("")
+}
+
+fn curve_line(found: Fit, reading: Reading) -> Text {
+  Reading { distance, time, drawdown } = reading
+  ln_fitted = found.ln_drawdown(reading)
+  "{distance} {time} {drawdown} {figures.from_ln(ln_fitted)} {difference(drawdown, ln_fitted)}\n"
+}
+
+fn difference(drawdown: F64, ln_fitted: F64) -> Text {
+  plain = drawdown - ln_fitted.exp()
+  if plain.is_finite() { return figures.text(plain) }
+
+  // Two drawdowns near the largest double can differ by more than it.
+  figures.text(drawdown / 1e20 - (ln_fitted - F64(1e20).ln()).exp(), decades: 20)
 }

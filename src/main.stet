@@ -21,12 +21,17 @@ type Command =
   | at(u: F64, r_over_b: F64)  // print W at one point
   | sweep(file: cli.FileOrDash?)  // print W for each line "u r/B" of a file, or standard input
   | batches(file: cli.FileOrDash?)  // print the batches that such a sweep is split into
-  | fit(q: Rate, file: cli.FileOrDash?)  // fit an aquifer to lines "r t s", pumped at the rate Q
+  | fit(q: Rate, file: cli.FileOrDash?, FitOptions)  // fit an aquifer to lines "r t s"
   | map  // print the branch of each cell
   | seams  // print the worst error along each seam
   | time  // print the time per call on realistic sweeps
   | report  // print the map, the seams and the times, as with no command
 
+data FitOptions {
+  curve: Bool,  // print each reading with its fitted drawdown, and the difference
+}
+
+// The pumping rate.
 type Rate = F64 where 0.0 < it <= F64.max_value(), "must be finite and above 0"
 
 Options is cli.Cli { command as "COMMAND" }
@@ -39,11 +44,12 @@ fn print_batches(points: [Point]) {
 }
 
 // Returns the exit code, which is 3 if the aquifer is not determined.
-fn print_fit(rate: Rate, path: Path?) -> u8 {
+fn print_fit(rate: Rate, path: Path?, options: FitOptions) -> u8 {
   input = io.reader_or_stdin(path)
   all = readings.parse(input.read_all())
   found = fit.fit(rate, all) catch reason { return io.report(3, "leaky: {reason}") }
-  io.with_stdout(add => add(fit_report.summary(found)))
+  text = if options.curve { fit_report.curve(found, all) } else { fit_report.summary(found) }
+  io.with_stdout(add => add(text))
   0
 }
 
@@ -72,7 +78,7 @@ fn run(command: Command, evaluate: fn(Branch, Point) -> F64) -> u8 {
     :at(u, r_over_b) => io.write_stdout("{well.value(grid.point(u, r_over_b))}\n")
     :sweep(file) => pipeline.print_values(file?.path())
     :batches(file) => print_batches(pipeline.read_points(file?.path()))
-    :fit(rate, file) => return print_fit(rate, file?.path())
+    :fit(rate, file, options) => return print_fit(rate, file?.path(), options)
     :map => io.write_stdout(branch_map.text())
     :seams => return print_seams(evaluate)
     :time => print_times()

@@ -230,3 +230,38 @@ test "fit names a bad Q" with scenarios {
     expect stderr.contains("Q")
   })
 }
+
+test "fit --curve lists each reading in its place, with its fitted drawdown" with scenarios {
+  wells = """
+    20 0 0
+    20 1 0.769
+    20 0.001 0.221
+    20 0.01 0.544
+    20 0.1 0.757
+    20 0.1 0.761
+    150 0.00001 -0.002
+    150 0.01 0.03
+    150 0.1 0.179
+    150 1 0.192
+
+    """
+  expected = """
+    20 0 0 0 0
+    20 1 0.769 7.721e-1 -3.125e-3
+    20 0.001 0.221 2.192e-1 1.813e-3
+    20 0.01 0.544 5.446e-1 -6.422e-4
+    20 0.1 0.757 7.575e-1 -5.168e-4
+    20 0.1 0.761 7.575e-1 3.483e-3
+    150 0.00001 -0.002 0 -2.000e-3
+    150 0.01 0.03 3.541e-2 -5.412e-3
+    150 0.1 0.179 1.778e-1 1.179e-3
+    150 1 0.192 1.915e-1 5.234e-4
+
+    """
+  with_tool(() => {
+    write_file("wells.txt", wells)
+    expect run_command("fit 500 wells.txt --curve") == CommandResult { stdout: expected }
+    expect run_command("fit 500 --curve", input: "1 1 1\n")
+      == not_determined("there are fewer than 4 readings")
+  })
+}

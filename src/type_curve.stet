@@ -4,6 +4,7 @@
 // steady drawdown are just the two ends of the leaky one.
 import ./grid { Point, axis_end }
 import ./sweep
+import ./well
 
 // Where and when a reading was taken, after pumping began.
 pub data Place { ln_r: F64, ln_t: F64 }
@@ -35,10 +36,15 @@ fn Shape.locate(self, place: Place) -> Lifted? {
   Lifted { point: Point { u, r_over_b }, lift }
 }
 
+// W at the place, or 0 if u or r/B is 512 or more.
+pub fn Shape.value(self, place: Place) -> F64 {
+  if @locate(place) is some(lifted) { well.value(lifted.point) + lifted.lift } else { 0.0 }
+}
+
 // This is evaluated for a place that has no point, and its value is dropped.
 const stand_in = Point { u: 1.0, r_over_b: 0.0 }
 
-// W at each place, or 0 where u or r/B is 512 or more.
+// The same for many places, and much quicker.
 pub fn Shape.values(self, places: [Place]) -> List<F64> {
   located = places.map(place => @locate(place))
   found = sweep.values(located.map(lifted => lifted?.point else stand_in))

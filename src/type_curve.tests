@@ -1,5 +1,4 @@
 import ./reference
-import ./well
 
 const origin = Place { ln_r: 0.0, ln_t: 0.0 }
 
@@ -21,6 +20,7 @@ test "each place has the W of its own u and r/B, or 0 from 512 on" {
   ]
 
   for at, value in shape.values(places) { expect value.is_near(expected[at], 1e-11 * expected[at]) }
+  expect shape.values(places) == places.map(place => shape.value(place))
 }
 
 const euler_gamma = 0.5772156649015329
