@@ -145,10 +145,9 @@ const tie = 1e-6
 
 // Is there a second fit with the same sum, outside the first one's errors?
 fn has_tie(ends: Ends, variance: F64, errors: [F64]) -> Bool {
-  best = ends[0]
-  ends.any(other => {
-    other.sum - best.sum <= tie * variance
-      and ((other.shape.ln_a - best.shape.ln_a).abs() > errors[0] + errors[1]
-        or (errors.get(2) is some(error) and (other.shape.ln_b - best.shape.ln_b).abs() > error))
-  })
+  (best, in_ln_a, in_ln_b) = (ends[0], errors[0] + errors[1], errors.get(2) else 0.0)
+  ends.any(
+    other => other.sum - best.sum <= tie * variance
+      and other.shape.is_apart(best.shape, in_ln_a, in_ln_b)
+  )
 }

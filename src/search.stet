@@ -1,6 +1,7 @@
 // Finds the least sums of squares with no starting guess. It scans every shape that the readings
 // can tell apart, in rows of one b, and descends from each dip in each row.
 import parallel
+import ./bins
 import ./descent
 import ./grid { axis_end }
 import ./samples { Sample, Samples, Trial }
@@ -10,10 +11,16 @@ import ./type_curve { Place, Shape, ln_zero }
 pub data Found { steady: Ends, theis: Ends, leaky: Ends }
 pub type Ends = List<Trial> where it.size > 0
 
-pub fn search(all: [Sample]) -> Found {
+// With more than `most_scanned` samples, the scan is of their means in bins. That only suggests
+// where to start, and the sums that are returned are always those of all the samples.
+pub fn search(all: [Sample], most_scanned: bins.Most = 256) -> Found {
   require all.size > 0
 
-  samples = Samples(all)
+  if all.size <= most_scanned { return scan(Samples(all)) }
+  refine(Samples(all), scan(Samples(bins.condense(all, most_scanned))))
+}
+
+fn scan(samples: Samples) -> Found {
   places = samples.places
   steady = descend_from_dips(samples, b_ticks(places, farthest).map(ln_b => steady_shape(ln_b)))
   theis = descend_from_dips(samples, row(places, ln_zero))
@@ -24,18 +31,79 @@ pub fn search(all: [Sample]) -> Found {
   Found { steady, theis, leaky: leaky.sorted_by(trial => trial.sum) }
 }
 
+fn refine(samples: Samples, rough: Found) -> Found {
+  (steady, theis) = parallel.both_complete(
+    () => descend_from(samples, distinct_starts(rough.steady)),
+    () => descend_from(samples, distinct_starts(rough.theis)),
+  )
+
+  // No descent can leave a limit, where nothing slopes. So one that ended there is started again
+  // just inside it, in case the bins hid a faint leakage or the last of the rise.
+  limits = rough.steady + rough.theis
+  inside = rough.leaky.filter(end => not is_level_with(end, limits))
+  starts = distinct_starts(inside) + [
+    barely_leaky(theis[0].shape, samples.places),
+    barely_unsteady(steady[0].shape, samples.places),
+  ]
+
+  Found { steady, theis, leaky: descend_from(samples, starts) }
+}
+
+fn is_level_with(end: Trial, limits: [Trial]) -> Bool {
+  limits.any(limit => end.sum.is_near(limit.sum, 1e-9 * limit.sum))
+}
+
+const most_starts = 4
+
+// The best of the ends, less those that are at the same place as a better one.
+fn distinct_starts(ends: [Trial]) -> List<Shape> {
+  var starts = List<Shape>()
+  for end in ends {
+    if starts.size < most_starts and starts.all(start => start.is_apart(end.shape, 0.01, 0.01)) {
+      starts.push(end.shape)
+    }
+  }
+
+  starts
+}
+
+// The last reading's v is 0.01.
+fn barely_leaky(theis: Shape, places: [Place]) -> Shape {
+  Shape { ..theis, ln_b: (theis.ln_a + F64(0.04).ln() + least(places, place => -place.ln_t)) / 2.0 }
+}
+
+// The first reading's v is 2 more than the nearest well's r/B.
+fn barely_unsteady(steady: Shape, places: [Place]) -> Shape {
+  Shape {
+    ..steady,
+    ln_a: ln_a_at_first_v(places, steady.ln_b, nearest_r_over_b(places, steady.ln_b) + 2.0),
+  }
+}
+
+fn ln_a_at_first_v(places: [Place], ln_b: F64, v: F64) -> F64 {
+  2.0 * ln_b + least(places, place => place.ln_t) - (4.0 * v).ln()
+}
+
+fn nearest_r_over_b(places: [Place], ln_b: F64) -> F64 {
+  min((ln_b + least(places, place => place.ln_r)).exp(), axis_end)
+}
+
 fn steady_shape(ln_b: F64) -> Shape { Shape { ln_a: ln_zero, ln_b } }
 
 fn descend_from_dips(samples: Samples, shapes: [Shape]) -> List<Trial> {
   sums = shapes.map(shape => samples.evaluate(shape).trial.sum)
-  var ends = List<Trial>()
+  var dips = List<Shape>()
   for at, sum in sums {
     if (at == 0 or sum < sums[at - 1]) and (at == sums.size - 1 or sum <= sums[at + 1]) {
-      ends.push(descent.descend(samples, shapes[at]))
+      dips.push(shapes[at])
     }
   }
 
-  ends.sorted_by(trial => trial.sum)
+  descend_from(samples, dips)
+}
+
+fn descend_from(samples: Samples, starts: [Shape]) -> List<Trial> {
+  parallel.map(starts, start => descent.descend(samples, start)).sorted_by(trial => trial.sum)
 }
 
 // A scan begins just before the last drawdown is cut off to 0.
@@ -58,10 +126,10 @@ fn row(places: [Place], ln_b: F64) -> List<Shape> {
   // At this ln a, a reading's v is 1, and leakage begins to tell.
   leaks = places.map(place => 2.0 * ln_b + place.ln_t - F64(4).ln())
   arrivals = places.map(place => -place.ln_lag())
-  nearest = min((ln_b + least(places, place => place.ln_r)).exp(), axis_end)
+  nearest = nearest_r_over_b(places, ln_b)
 
   top = ln_last - least(places, place => place.ln_lag())
-  all_steady = least(leaks, ln_a => ln_a) - (nearest + 20.0).ln()
+  all_steady = ln_a_at_first_v(places, ln_b, nearest + 20.0)
 
   // At a large r/B, the drawdown rises within about 1 / sqrt(r/B) of ln t.
   step = min(usual_step, 0.6 / nearest.sqrt())

@@ -35,3 +35,17 @@ test "ticks are close around every mark, and few between them" {
     }
   }
 }
+
+test "a scan of bins leads to the same least sums as a scan of every sample" {
+  (ln_a, ln_b) = each((-1.0, -2.0), (-2.0, -8.0), (-5.0, -0.5), (3.0, 2.0))
+  var all = made_from(Shape { ln_a, ln_b })
+  for at, edit sample in all { sample.drawdown += 1e-7 * F64(at * at).sin() }
+  (whole, binned) = (search(all), search(all, most_scanned: 6))
+  for (a, b) in [
+    (whole.steady, binned.steady),
+    (whole.theis, binned.theis),
+    (whole.leaky, binned.leaky),
+  ] {
+    expect a[0].sum.is_near(b[0].sum, 1e-7 * a[0].sum)
+  }
+}

@@ -18,6 +18,11 @@ pub data Shape { ln_a: F64, ln_b: F64 }
 // For `ln_a` this gives steady drawdown, and for `ln_b` the Theis curve. It can't be both.
 pub const ln_zero = -F64.infinity()
 
+// Do they differ by more than these margins? Two shapes at the same limit don't differ in it.
+pub fn Shape.is_apart(self, other: Shape, in_ln_a: F64, in_ln_b: F64) -> Bool {
+  (@ln_a - other.ln_a).abs() > in_ln_a or (@ln_b - other.ln_b).abs() > in_ln_b
+}
+
 // W is `lift` more than it is at the point. The lift is 0 unless u is below 1e-304.
 data Lifted { point: Point, lift: F64 }
 
