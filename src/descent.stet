@@ -2,12 +2,14 @@
 // The amplitude is solved for at each shape, so only ln a and ln b are stepped.
 import ./columns { dot }
 import ./samples { Evaluation, Samples, Trial }
-import ./type_curve { Shape }
+import ./type_curve { Shape, ln_zero }
 
 // It first finds the floor of the valley that it's in, at the same b, and then follows the valley.
 pub fn descend(samples: Samples, start: Shape) -> Trial {
-  across = walk(samples, samples.evaluate(start), moves_b: false)
-  walk(samples, across, moves_b: true).trial
+  var here = samples.evaluate(start)
+  if start.ln_a != ln_zero { here = walk(samples, here, moves_b: false) }
+  if start.ln_b != ln_zero { here = walk(samples, here, moves_b: true) }
+  here.trial
 }
 
 // How much a full step from here should take off the sum. At a least sum, it's next to nothing.
@@ -54,13 +56,10 @@ fn Step.length(self) -> F64 { @ln_a.hypot(@ln_b) }
 data Bowl { a: F64, shared: F64, b: F64, along_a: F64, along_b: F64 }
 
 fn Bowl.new(samples: Samples, here: Evaluation, moves_b: Bool) -> Bowl {
-  var (by_a, by_b) = samples.slopes(here)
+  var (by_a, any_by_b) = samples.slopes(here, moves_b)
   _ = columns.remove_multiple(edit by_a, here.fitted)
   (a, along_a) = measure(by_a, here.residuals)
-  if not moves_b {
-    return Bowl { a, shared: 0.0, b: 0.0, along_a, along_b: 0.0 }
-  }
-
+  var by_b = take any_by_b else return Bowl { a, shared: 0.0, b: 0.0, along_a, along_b: 0.0 }
   _ = columns.remove_multiple(edit by_b, here.fitted)
   shared = a * columns.remove_multiple(edit by_b, by_a)
   (b, along_b) = measure(by_b, here.residuals)

@@ -4,7 +4,7 @@ import ./type_curve { Place, ln_zero }
 // Two wells, each read at ten times, with drawdowns of a tenth of W.
 fn made_from(shape: Shape) -> List<Sample> {
   places = List.filled_by(20, k => Place { ln_r: F64(k / 10), ln_t: F64(k % 10) })
-  values = shape.values(places)
+  values = shape.curve(places).values
   List.filled_by(20, at => Sample { place: places[at], drawdown: 0.1 * values[at] })
 }
 

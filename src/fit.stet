@@ -129,9 +129,9 @@ fn choose(test: Scaled, steady: F64, theis: F64, leaky: F64) -> Kind {
 // One that's undefined is infinite.
 fn relative_errors(samples: Samples, best: Evaluation, variance: F64, is_theis: Bool) -> List<F64> {
   // The amplitude goes as 1 / T, a as S / T, and b as 1 / B. A column's sign makes no difference.
-  (by_a, by_b) = samples.slopes(best)
+  (by_a, by_b) = samples.slopes(best, moves_b: not is_theis)
   var slopes: List<List<F64>> = [List.filled_by(by_a.size, at => best.fitted[at] + by_a[at]), by_a]
-  if not is_theis { slopes.push(by_b) }
+  if by_b is some(column) { slopes.push(column) }
 
   List.filled_by(slopes.size, at => (variance / columns.own_square(slopes, at)).sqrt())
 }

@@ -1,6 +1,6 @@
 // The readings as a fit works on them, and how well one shape of curve fits them.
 import ./columns
-import ./type_curve { Place, Shape }
+import ./type_curve { Curve, Place, Shape }
 
 // A sample may be the mean of several readings, and its weight is the square root of their number.
 // Drawdowns are in a unit that keeps them from -1 to 1.
@@ -24,29 +24,30 @@ pub fn Samples.new(all: [Sample]) -> Samples {
 // The amplitude is Q / 4 pi T, so it's 0 where the best multiple would be negative.
 pub data Trial { shape: Shape, amplitude: F64, sum: F64 }
 
-// `values` are W, and the other columns are weighted.
-pub data Evaluation { trial: Trial, values: List<F64>, fitted: List<F64>, residuals: List<F64> }
+// The columns are weighted.
+pub data Evaluation { trial: Trial, curve: Curve, fitted: List<F64>, residuals: List<F64> }
 
 pub fn Samples.evaluate(self, shape: Shape) -> Evaluation {
-  values = shape.values(@places)
+  curve = shape.curve(@places)
 
   // W may be as small as 1e-281, so it's scaled before it's squared.
-  peak = max(values.max() else 0.0, F64.smallest_normal())
-  var fitted = @weighted(values, 1.0 / peak)
+  peak = max(curve.values.max() else 0.0, F64.smallest_normal())
+  var fitted = @weighted(curve.values, 1.0 / peak)
   overlap = columns.dot(fitted, @drawdowns)
   height = if overlap > 0.0 { overlap / columns.dot(fitted, fitted) } else { 0.0 }
   for edit drawdown in fitted { drawdown *= height }
 
   residuals = List.filled_by(fitted.size, at => @drawdowns[at] - fitted[at])
   trial = Trial { shape, amplitude: height / peak, sum: columns.dot(residuals, residuals) }
-  Evaluation { trial, values, fitted, residuals }
+  Evaluation { trial, curve, fitted, residuals }
 }
 
-// The slopes of the fitted column by ln a and by ln b, at a fixed amplitude.
-pub fn Samples.slopes(self, evaluation: Evaluation) -> (List<F64>, List<F64>) {
-  Trial { shape, amplitude, .. } = evaluation.trial
-  slopes = shape.slopes(@places, evaluation.values)
-  (@weighted(slopes.by_a, amplitude), @weighted(slopes.by_b, amplitude))
+// The slopes of the fitted column at a fixed amplitude: by ln a, and by ln b if that moves.
+pub fn Samples.slopes(self, evaluation: Evaluation, moves_b: Bool) -> (List<F64>, List<F64>?) {
+  (curve, amplitude) = (evaluation.curve, evaluation.trial.amplitude)
+  by_a = curve.slopes_by_a()
+  by_b: List<F64>? = if moves_b { @weighted(curve.slopes_by_b(by_a), amplitude) } else { none }
+  (@weighted(by_a, amplitude), by_b)
 }
 
 fn Samples.weighted(self, column: [F64], factor: F64) -> List<F64> {

@@ -1,7 +1,7 @@
 // Two wells, each read at eight times, with drawdowns of at most 1.
 fn made_from(shape: Shape) -> List<Sample> {
   places = List.filled_by(16, k => Place { ln_r: 0.3 * F64(k / 8), ln_t: 0.5 * F64(k % 8) })
-  values = shape.values(places)
+  values = shape.curve(places).values
   peak = values.max() else panic("there are places")
   List.filled_by(16, at => Sample { place: places[at], drawdown: values[at] / peak })
 }

@@ -2,6 +2,7 @@
 //
 // All is in logarithms, so that no choice of units can overflow, and so that the Theis curve and
 // steady drawdown are just the two ends of the leaky one.
+import ./elementary { exp }
 import ./grid { Point, axis_end }
 import ./sweep
 import ./well
@@ -23,57 +24,87 @@ pub fn Shape.is_apart(self, other: Shape, in_ln_a: F64, in_ln_b: F64) -> Bool {
   (@ln_a - other.ln_a).abs() > in_ln_a or (@ln_b - other.ln_b).abs() > in_ln_b
 }
 
-// W is `lift` more than it is at the point. The lift is 0 unless u is below 1e-304.
-data Lifted { point: Point, lift: F64 }
+// W is `lift` more than it is at this u and r/B. The lift is 0 unless u is below 1e-304.
+data Lifted { u: F64, r_over_b: F64, lift: F64 }
 
-const least_ln_u = -700.0
+// These are the ends of what `exp` takes.
+const least_ln = -700.0
+const greatest_ln = 700.0
+
 const tiny_ln_r_over_b = -100.0
 
-// Returns none where the drawdown counts as 0.
-//
 // While u and r/B are both tiny, multiplying u and (r/B)^2 by k just takes ln k from W. And if u is
 // tiny and r/B isn't, the drawdown is steady, and any tiny u will do.
-fn Shape.locate(self, place: Place) -> Lifted? {
+inline fn Shape.locate(self, place: Place) -> Lifted {
   (ln_u, ln_r_over_b) = (@ln_a + place.ln_lag(), @ln_b + place.ln_r)
-  lift = max(min(least_ln_u - ln_u, 2.0 * (tiny_ln_r_over_b - ln_r_over_b)), 0.0)
-  (u, r_over_b) = (max(ln_u, least_ln_u).exp(), (ln_r_over_b + lift / 2.0).exp())
-  if u >= axis_end or r_over_b >= axis_end { return none }
-  Lifted { point: Point { u, r_over_b }, lift }
+  lift = max(min(least_ln - ln_u, 2.0 * (tiny_ln_r_over_b - ln_r_over_b)), 0.0)
+  lifted_ln = ln_r_over_b + lift / 2.0
+  r_over_b = exp(lifted_ln.clamp(least_ln, greatest_ln))
+  Lifted {
+    u: exp(ln_u.clamp(least_ln, greatest_ln)),
+    r_over_b: if lifted_ln > least_ln { r_over_b } else { 0.0 },
+    lift,
+  }
+}
+
+// Elsewhere, the drawdown counts as 0.
+inline fn Lifted.counts(self) -> Bool { @u < axis_end and @r_over_b < axis_end }
+
+// One that doesn't count is given a point that's quick to evaluate, and its value is dropped.
+inline fn Lifted.point(self) -> Point {
+  if @counts() { Point { u: @u, r_over_b: @r_over_b } } else { Point { u: 1.0, r_over_b: 0.0 } }
 }
 
 // W at the place, or 0 if u or r/B is 512 or more.
 pub fn Shape.value(self, place: Place) -> F64 {
-  if @locate(place) is some(lifted) { well.value(lifted.point) + lifted.lift } else { 0.0 }
+  lifted = @locate(place)
+  if lifted.counts() { well.value(lifted.point()) + lifted.lift } else { 0.0 }
 }
-
-// This is evaluated for a place that has no point, and its value is dropped.
-const stand_in = Point { u: 1.0, r_over_b: 0.0 }
 
 // The same for many places, and much quicker.
-pub fn Shape.values(self, places: [Place]) -> List<F64> {
-  located = places.map(place => @locate(place))
-  found = sweep.values(located.map(lifted => lifted?.point else stand_in))
-  List.filled_by(places.size, at => {
-    if located[at] is some(lifted) { found[at] + lifted.lift } else { 0.0 }
-  })
-}
+pub type Curve { located: List<Lifted>, pub readonly values: List<F64> }
+  where values.size == located.size
 
-// The slopes of W by ln a and by ln b, at each place.
-pub data Slopes { by_a: List<F64>, by_b: List<F64> }
-
-// `values` are this shape's own, at these places.
-pub fn Shape.slopes(self, places: [Place], values: [F64]) -> Slopes {
-  require values.size == places.size
-
-  located = places.map(place => @locate(place))
-  nudged = sweep.values(located.map(lifted => nudge(lifted?.point else stand_in)))
-  var by_a = List.filled(places.size, 0.0), by_b = List.filled(places.size, 0.0)
-  for at in 0..places.size {
-    Lifted { point, lift } = located[at] else continue
-    (by_a[at], by_b[at]) = slopes_at(point, values[at] - lift, nudged[at])
+pub fn Shape.curve(self, places: [Place]) -> Curve {
+  located = @locate_all(places)
+  var values = sweep.values(located.map(lifted => lifted.point()))
+  for at, lifted in located {
+    values[at] = if lifted.counts() { values[at] + lifted.lift } else { 0.0 }
   }
 
-  Slopes { by_a, by_b }
+  Curve { located, values }
+}
+
+simd fn Shape.locate_all(self, places: [Place]) -> List<Lifted> {
+  var located = List.filled(places.size, Lifted { u: 0.0, r_over_b: 0.0, lift: 0.0 })
+  for at in 0..places.size { located[at] = @locate(places[at]) }
+  located
+}
+
+// The slope of W by ln a, at each place.
+pub simd fn Curve.slopes_by_a(self) -> List<F64> {
+  var slopes = List.filled(@located.size, 0.0)
+  for at in 0..@located.size {
+    Lifted { u, r_over_b, .. } = @located[at]
+    exponent = u + r_over_b / 2.0 * (r_over_b / 2.0 / u)
+    is_felt = (u < axis_end) & (r_over_b < axis_end) & (exponent < greatest_ln)
+    decay = exp(-min(exponent, greatest_ln))
+    slopes[at] = if is_felt { -decay } else { 0.0 }
+  }
+
+  slopes
+}
+
+// The slope of W by ln b, at each place. It's worked out from the one by ln a.
+pub fn Curve.slopes_by_b(self, by_a: [F64]) -> List<F64> {
+  require by_a.size == @values.size
+
+  nudged = sweep.values(@located.map(lifted => nudge(lifted.point())))
+  List.filled_by(by_a.size, at => {
+    lifted = @located[at]
+    if not lifted.counts() { return 0.0 }
+    slope_by_b(lifted.point(), @values[at] - lifted.lift, nudged[at], -by_a[at])
+  })
 }
 
 // The step in ln(r/B) that the slope is measured over. It's downward, so it stays in the domain.
@@ -87,13 +118,12 @@ fn nudge(point: Point) -> Point {
 // Below this v, a difference of W would be mostly rounding, and the series' first term is better.
 const faint_v = 1e-5
 
-// From W at the point and at its nudge. The slope by ln(r/B) has no closed form, but the flow
+// From W at the point and at its nudge, and exp(-u - v). The slope has no closed form, but the flow
 // equation gives the curvature, which makes a one-sided difference as good as a central one.
-fn slopes_at(point: Point, value: F64, nudged: F64) -> (F64, F64) {
+inline fn slope_by_b(point: Point, value: F64, nudged: F64, decay: F64) -> F64 {
   (v, step) = (min(point.v(), F64.max_value()), step_at(point))
-  decay = (-point.u - v).exp()
-  if v < faint_v { return (-decay, -2.0 * v * (decay - point.u * value)) }
+  if v < faint_v { return -2.0 * v * (decay - point.u * value) }
 
   curvature = point.r_over_b * point.r_over_b * value - 4.0 * (v * decay)
-  (-decay, (value - nudged) / step + curvature * step / 2.0)
+  (value - nudged) / step + curvature * step / 2.0
 }

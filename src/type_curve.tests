@@ -3,7 +3,7 @@ import ./reference
 const origin = Place { ln_r: 0.0, ln_t: 0.0 }
 
 fn value_at(ln_u: F64, ln_r_over_b: F64) -> F64 {
-  Shape { ln_a: ln_u, ln_b: ln_r_over_b }.values([origin])[0]
+  Shape { ln_a: ln_u, ln_b: ln_r_over_b }.curve([origin]).values[0]
 }
 
 test "each place has the W of its own u and r/B, or 0 from 512 on" {
@@ -19,8 +19,11 @@ test "each place has the W of its own u and r/B, or 0 from 512 on" {
     well.value(Point { u: 1.0, r_over_b: 511.0 }),
   ]
 
-  for at, value in shape.values(places) { expect value.is_near(expected[at], 1e-11 * expected[at]) }
-  expect shape.values(places) == places.map(place => shape.value(place))
+  for at, value in shape.curve(places).values {
+    expect value.is_near(expected[at], 1e-11 * expected[at])
+  }
+
+  expect shape.curve(places).values == places.map(place => shape.value(place))
 }
 
 const euler_gamma = 0.5772156649015329
@@ -45,8 +48,8 @@ fn slope_between(below: Point, above: Point, step: F64) -> F64 {
 test "the slopes are those of the reference" {
   (u, r_over_b) = (each(1e-9, 0.01, 3.0, 200.0), each(1e-7, 0.005, 0.3, 2.0, 400.0))
   shape = Shape { ln_a: u.ln(), ln_b: r_over_b.ln() }
-  values = shape.values([origin])
-  slopes = shape.slopes([origin], values)
+  curve = shape.curve([origin])
+  slopes_by_a = curve.slopes_by_a()
 
   (down, up) = (F64(-1e-7).exp(), F64(1e-7).exp())
   by_a = slope_between(Point { u: u * down, r_over_b }, Point { u: u * up, r_over_b }, 1e-7)
@@ -55,6 +58,7 @@ test "the slopes are those of the reference" {
     Point { u, r_over_b: r_over_b * up },
     1e-7,
   )
-  expect slopes.by_a[0].is_near(by_a, 1e-8 * by_a.abs() + 1e-16 * values[0])
-  expect slopes.by_b[0].is_near(by_b, 1e-5 * by_b.abs() + 1e-16 * values[0])
+  expect slopes_by_a[0].is_near(by_a, 1e-8 * by_a.abs() + 1e-16 * curve.values[0])
+  expect curve.slopes_by_b(slopes_by_a)[0]
+    .is_near(by_b, 1e-5 * by_b.abs() + 1e-16 * curve.values[0])
 }
