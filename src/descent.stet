@@ -22,25 +22,34 @@ pub fn gain_left(samples: Samples, evaluation: Evaluation) -> F64 {
 const most_steps = 200
 
 fn walk(samples: Samples, take start: Evaluation, moves_b: Bool) -> Evaluation {
-  var here = start, bowl = Bowl(samples, here, moves_b), radius = 0.5
+  // Far out along the logarithm, where W is large, it takes a long step to change the curve.
+  var radius = max(0.5, (start.curve.values.max() else 0.0) / 64.0)
+  var here = start, bowl = Bowl(samples, here, moves_b)
   for _ in 0..most_steps {
     Trial { shape, sum, .. } = here.trial
     rounding = F64.epsilon() * (F64(samples.places.size).sqrt() * sum + sum.sqrt())
     step = bowl.step_within(radius) else break
     promised = bowl.gain(step)
-    next = samples.evaluate(Shape { ln_a: shape.ln_a + step.ln_a, ln_b: shape.ln_b + step.ln_b })
-    gained = sum - next.trial.sum
+    var next =
+      samples.evaluate(Shape { ln_a: shape.ln_a + step.ln_a, ln_b: shape.ln_b + step.ln_b })
 
     // The slopes are still right where the sums can't tell, so the last step is taken on trust.
     if promised <= rounding {
-      return if gained >= -rounding { next } else { here }
+      return if next.trial.sum <= sum + rounding { next } else { here }
     }
 
+    // A straight step climbs the side of a valley that bends. Short steps would only crawl along
+    // it.
+    if moves_b and sum - next.trial.sum < 0.75 * promised {
+      next = walk(samples, next, moves_b: false)
+    }
+
+    gained = sum - next.trial.sum
     if gained < 0.25 * promised { radius = step.length() / 4.0 }
     if gained > 0.75 * promised { radius = max(radius, 3.0 * step.length()) }
     if gained > 0.0 {
       here = next
-      bowl = Bowl(samples, here, moves_b)
+      bowl = Bowl(samples, here, moves_b).steepened(bowl.steepness_shown(step, gained))
     }
   }
 
@@ -53,7 +62,7 @@ fn Step.length(self) -> F64 { @ln_a.hypot(@ln_b) }
 
 // The sum near a shape, if the curve were linear. A step (x, y) leaves the squares of
 // along_a - (a x + shared y) and of along_b - b y, and a part that no step can change.
-data Bowl { a: F64, shared: F64, b: F64, along_a: F64, along_b: F64 }
+data Bowl { a: F64, shared: F64, b: F64, along_a: F64, along_b: F64, steepness: F64 = 1.0 }
 
 fn Bowl.new(samples: Samples, here: Evaluation, moves_b: Bool) -> Bowl {
   var (by_a, any_by_b) = samples.slopes(here, moves_b)
@@ -75,6 +84,27 @@ fn measure(column: [F64], residuals: [F64]) -> (F64, F64) {
 fn Bowl.gain(self, step: Step) -> F64 {
   (first, second) = (@a * step.ln_a + @shared * step.ln_b, @b * step.ln_b)
   first * (2.0 * @along_a - first) + second * (2.0 * @along_b - second)
+}
+
+// Large residuals bend the sum more or less than a linear curve would. This is how many times as
+// much, going by what a step really gained. It's only a guide, so it's kept within bounds.
+fn Bowl.steepness_shown(self, step: Step, gained: F64) -> F64 {
+  (first, second) = (@a * step.ln_a + @shared * step.ln_b, @b * step.ln_b)
+  bend = 2.0 * (first * @along_a + second * @along_b) - gained
+  (@steepness * bend / (first * first + second * second)).clamp(0.01, 1e6)
+}
+
+// A bowl with the same slope here, which bends this many times as much.
+fn Bowl.steepened(self, steepness: F64) -> Bowl {
+  root = steepness.sqrt()
+  Bowl {
+    a: @a * root,
+    shared: @shared * root,
+    b: @b * root,
+    along_a: @along_a / root,
+    along_b: @along_b / root,
+    steepness,
+  }
 }
 
 // Levenberg's step, with about the least damping that keeps it within the radius. Returns none if

@@ -48,3 +48,17 @@ test "the amplitude is never negative, and a curve that's 0 everywhere fits noth
   beyond = Shape { ..leaky, ln_a: 20.0 }
   expect descend(rising, beyond) == Trial { shape: beyond, amplitude: 0.0, sum: 5.0 }
 }
+
+// Only two of these drawdowns are above a millionth of the largest, so a whole curve of shapes
+// nearly fits.
+test "a descent follows a narrow valley that bends, all the way" {
+  places = [(1.435, 5.969), (3.244, 0.1114), (2.3, 1.485), (8.816, 2.183)].map(((r, t)) => Place {
+    ln_r: r.ln(),
+    ln_t: t.ln(),
+  })
+
+  values = Shape { ln_a: -1.53, ln_b: 0.4 }.curve(places).values
+  samples = Samples(List.filled_by(4, at => Sample { place: places[at], drawdown: values[at] }))
+  end = descend(samples, Shape { ln_a: -2.0, ln_b: each(0.45, -1.0) })
+  expect end.sum < 1e-20 and gain_left(samples, samples.evaluate(end.shape)) < 1e-28
+}
