@@ -1,6 +1,7 @@
 // Goes downhill from one shape to the nearest least sum, by Gauss-Newton steps in a trust region.
 // The amplitude is solved for at each shape, so only ln a and ln b are stepped.
-import ./columns { dot }
+import math { dot }
+import ./columns
 import ./samples { Evaluation, Samples, Trial }
 import ./type_curve { Shape, ln_zero }
 
@@ -27,7 +28,7 @@ fn walk(samples: Samples, take start: Evaluation, moves_b: Bool) -> Evaluation {
   var here = start, bowl = Bowl(samples, here, moves_b)
   for _ in 0..most_steps {
     Trial { shape, sum, .. } = here.trial
-    rounding = F64.epsilon() * (F64(samples.places.size).sqrt() * sum + sum.sqrt())
+    rounding = rounding_in(sum, F64(samples.places.size))
     step = bowl.step_within(radius) else break
     promised = bowl.gain(step)
     var next =
@@ -54,6 +55,11 @@ fn walk(samples: Samples, take start: Evaluation, moves_b: Bool) -> Evaluation {
   }
 
   here
+}
+
+// The least change in a sum that means anything. Even an exact fit is left with W's own errors.
+fn rounding_in(sum: F64, count: F64) -> F64 {
+  F64.epsilon() * (count.sqrt() * sum + sum.sqrt()) + count * 1e-13 * 1e-13
 }
 
 data Step { ln_a: F64, ln_b: F64 }

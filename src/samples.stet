@@ -1,5 +1,5 @@
 // The readings as a fit works on them, and how well one shape of curve fits them.
-import ./columns
+import math { dot }
 import ./type_curve { Curve, Place, Shape }
 
 // A sample may be the mean of several readings, and its weight is the square root of their number.
@@ -33,12 +33,12 @@ pub fn Samples.evaluate(self, shape: Shape) -> Evaluation {
   // W may be as small as 1e-281, so it's scaled before it's squared.
   peak = max(curve.values.max() else 0.0, F64.smallest_normal())
   var fitted = @weighted(curve.values, 1.0 / peak)
-  overlap = columns.dot(fitted, @drawdowns)
-  height = if overlap > 0.0 { overlap / columns.dot(fitted, fitted) } else { 0.0 }
+  overlap = dot(fitted, @drawdowns)
+  height = if overlap > 0.0 { overlap / dot(fitted, fitted) } else { 0.0 }
   for edit drawdown in fitted { drawdown *= height }
 
   residuals = List.filled_by(fitted.size, at => @drawdowns[at] - fitted[at])
-  trial = Trial { shape, amplitude: height / peak, sum: columns.dot(residuals, residuals) }
+  trial = Trial { shape, amplitude: height / peak, sum: dot(residuals, residuals) }
   Evaluation { trial, curve, fitted, residuals }
 }
 
