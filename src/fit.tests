@@ -65,10 +65,10 @@ test "every reading counts once in the rms, even if it's repeated or at t = 0" {
   expect found.ln_rms.is_near((found.aquifer().sum(rate, readings) / 21.0).sqrt().ln(), 1e-10)
 }
 
-test "the order of the readings changes no bit of the fit" (seed: u64) {
+test "the order of the readings changes no bit of the fit" {
   plain = two_wells(sand)
   readings = scattered(plain[4..12] + plain[4..8], 0.002)
-  var shuffled = copy readings, rng = random.new(seed)
+  var shuffled = copy readings, rng = random.new(u64(each(0..8)))
   rng.shuffle(edit shuffled)
   expect fit(rate, shuffled) == fit(rate, readings)
 }
@@ -103,4 +103,104 @@ test "the fitted drawdown at each reading is the formula's, for the aquifer that
     expected = found.aquifer().drawdown(rate, reading.distance, reading.time)
     expect found.ln_drawdown(reading).exp().is_near(expected, 1e-11 * expected)
   }
+}
+
+test "readings that two aquifers fit exactly are refused" {
+  aquifer = Aquifer { t: 1.0, s: 0.522, b: 4.3 }
+  readings = [(2.86, 3.963), (2.964, 1.483), (1.436, 0.2135)].flat_map(
+    ((r, t)) => aquifer.readings(1.0, [r], [t, t])
+  )
+  expect fit(1.0, readings) fails :no_best
+}
+
+test "a fit that would be better past the cut-off at 512 is refused" {
+  // This is how a Theis curve would rise, if its u fell from 512.2.
+  readings = times(1.0, 1.004, 12).map(time => {
+    Reading { distance: 1.0, time, drawdown: time * (510.0 - 512.2 / time).exp() }
+  })
+
+  expect fit(1.0, readings) fails :no_best
+}
+
+test "a long test, which is scanned in bins, gives back its aquifer in any order" {
+  set_time_limit(120s)
+  aquifer = each(sand, confined)
+  logged = aquifer.readings(rate, [30.0], List.filled_by(300, k => F64(k) / 100.0))
+  readings = scattered(logged + aquifer.readings(rate, [31.0, 200.0], [0.01]), 0.001)
+  found = fit(rate, readings)
+  expect found.gives_back(aquifer, 3.0) and found == fit(rate, readings.reversed())
+  expect found.ln_rms.is_near((found.aquifer().sum(rate, readings) / 302.0).sqrt().ln(), 1e-10)
+}
+
+// A pumping test, from a few small numbers. The nearest well is 10 away.
+type Level = Int where 0 <= it <= 9
+type Wells = Int where 1 <= it <= 3
+data Setting { leakage: Level, first_u: Level, duration: Level, wells: Wells }
+
+// r/B is 0, or from 0.001 to 25.
+fn Setting.aquifer(self) -> Aquifer {
+  Aquifer {
+    t: 50.0,
+    s: 2e-4,
+    b: if @leakage == 0 { F64.infinity() } else { 0.4 * F64(3.5).powi(9 - @leakage) },
+  }
+}
+
+// u begins at anything from 30 to 0.0001, and time goes on by a factor of 2 to 40,000.
+fn Setting.readings(self) -> List<Reading> {
+  first = 1e-4 / 30.0 * F64(4).powi(@first_u)
+  distances = [10.0, 25.0, 11.0]
+  @aquifer()
+    .readings(rate, distances[..@wells], times(first, first * 2.0 * F64(3).powi(@duration), 6))
+}
+
+test "no aquifer gives readings that are taken for another's" (setting: Setting) {
+  set_time_limit(120s)
+  (aquifer, readings) = (setting.aquifer(), setting.readings())
+  found = fit(rate, readings) catch _ { return }
+  if found.leakage_factor is not none or setting.leakage == 0 {
+    expect found.gives_back(aquifer, 0.01)
+  } else {
+    // Its leakage can't be told from none.
+    expect found.aquifer().sum(rate, readings) <= 4.001e-12 * largest(readings).powi(2)
+  }
+}
+
+fn largest(readings: [Reading]) -> F64 { readings.map(it => it.drawdown.abs()).max() else 0.0 }
+
+// The least sum over a plain grid of S / T and B around an aquifer, each with its best T.
+fn least_on_grid(readings: [Reading], near: Aquifer) -> F64 {
+  factors = [0.01, 0.1, 0.3, 0.6, 0.9, 0.99, 0.9999, 1.0, 1.0001, 1.01, 1.1, 1.7, 3.0, 10.0, 100.0]
+  var least = F64.infinity()
+  for for_s in factors {
+    for for_b in factors {
+      other = Aquifer { ..near, s: near.s * for_s, b: near.b * for_b }
+      made =
+        readings.map(it => Reading { ..it, drawdown: other.drawdown(rate, it.distance, it.time) })
+      peak = largest(made)  // Their squares may be too small for a double.
+      pairs = List.filled_by(made.size, at => (readings[at].drawdown, made[at].drawdown / peak))
+      scale = pairs.sum(((s, f)) => s * f) / pairs.sum(((_, f)) => f * f)
+      if scale > 0.0 {
+        least = min(least, pairs.sum(((s, f)) => (s - scale * f).powi(2)))
+      }
+    }
+  }
+
+  least
+}
+
+test "no aquifer of its kind fits scattered readings better" (setting: Setting, noise: Level) {
+  set_time_limit(120s)
+  exact = setting.readings()
+  readings = scattered(exact, largest(exact) * 0.2 / F64(2).powi(noise))
+  found = fit(rate, readings) catch _ { return }
+  reported = found.aquifer()
+  made = if found.leakage_factor is none {
+    Aquifer { ..setting.aquifer(), b: reported.b }
+  } else {
+    setting.aquifer()
+  }
+
+  least = min(least_on_grid(readings, reported), least_on_grid(readings, made))
+  expect reported.sum(rate, readings) <= least * (1.0 + 1e-9)
 }

@@ -1,0 +1,44 @@
+#!/bin/sh
+# Fits a logger's 100,000 readings with the built program. They're made by `sweep`, for a rate of 760
+# from an aquifer with T = 1700 and S = 0.0018.
+set -eu
+
+# Takes 1/B, and the size of the scatter.
+log_two_wells() {
+  awk 'BEGIN { for (k = 1; k <= 50000; k++) printf "30 %.17g\n120 %.17g\n", k / 43200, k / 43200 }' > places
+  awk -v b="$1" '{ printf "%.17g %.17g\n", $1 * $1 * 0.0018 / (4 * 1700 * $2), $1 * b }' places |
+    "$PROGRAM" sweep | paste -d ' ' places - |
+    awk -v size="$2" '{
+      printf "%s,%s,%.9f\n", $1, $2, 760 / (16 * atan2(1, 1) * 1700) * $5 + size * sin(NR * NR % 9973)
+    }' > in
+}
+
+expect_values() {
+  timeout 5 "$PROGRAM" fit 760 in > out
+  found=$(head -n 5 out | cut -d ' ' -f 1,2 | paste -s -d ' ' -)
+  [ "$found" = "$1" ] || { echo "expected '$1', but got '$found'"; exit 1; }
+}
+
+log_two_wells 0 0
+expect_values 'readings 100000 T 1.700e3 S 1.800e-3 B none c none'
+
+log_two_wells 0.00125 0.0001
+expect_values 'readings 100000 T 1.700e3 S 1.800e-3 B 8.000e2 c 3.765e2'
+
+# Neither the order nor the number of cores changes the six lines.
+tac in | STET_CORES=1 "$PROGRAM" fit 760 | cmp - out
+
+# The curve has each reading in its place, and its differences make up the rms.
+timeout 5 "$PROGRAM" fit 760 in --curve > curve
+tr , ' ' < in | paste -d ' ' - curve | awk -v rms="$(sed -n 's/^rms //p' out)" '
+  NF != 8 || $1 + 0 != $4 + 0 || $2 + 0 != $5 + 0 || $3 + 0 != $6 + 0 { print; exit 1 }
+  { sum += $8 * $8 }
+  END { if (NR != 100000 || (sqrt(sum / NR) / rms - 1) ^ 2 > 1e-6) exit 1 }'
+
+# A logger that never felt the pump is refused as quickly.
+log_two_wells 1 0.002
+code=0
+timeout 5 "$PROGRAM" fit 760 in > out 2> err || code=$?
+[ "$code" -eq 3 ]
+[ ! -s out ]
+grep -q 'not determined' err
