@@ -34,9 +34,33 @@ pub NotDetermined is Shown {
 
 pub fn fit(rate: F64, readings: [Reading]) -> Fit {
   require rate > 0.0
+  claim if succeeds { result.count == readings.size and is_determined(result) }
 
-  // Sums of floats depend on their order, so the readings are put in one that's their own.
-  fit_sorted(rate, readings.sorted_by(reading => sort_key(reading)))
+  fit_sorted(rate, in_own_order(readings))
+}
+
+spec fn is_determined(found: Fit) -> Bool {
+  found.count >= 4
+    and found.transmissivity.relative_error <= 1.0
+    and found.storativity.relative_error <= 1.0
+    and (found.leakage_factor is none
+      or (found.leakage_factor is some(b) and b.relative_error <= 1.0))
+}
+
+// The order of the readings changes neither whether there's a fit, nor any bit of it.
+pub proof fn order_is_ignored(rate: F64, a: [Reading], b: [Reading]) {
+  require rate > 0.0, is_permutation(a, b)
+  claim if fit(rate, a) returns found { identical(fit(rate, b), found) }
+  claim if fit(rate, a) returns _ { not (fit(rate, b) fails _) }
+
+  permutation_sorted(in_own_order(a), in_own_order(b), (x, y) => sort_key(x) < sort_key(y))
+}
+
+// Sums of floats depend on their order, so the readings are put in one that's their own.
+fn in_own_order(readings: [Reading]) -> List<Reading> {
+  claim is_permutation(result, readings)
+
+  readings.sorted_by(reading => sort_key(reading))
 }
 
 fn sort_key(reading: Reading) -> (u64, u64, u64) {
@@ -44,6 +68,8 @@ fn sort_key(reading: Reading) -> (u64, u64, u64) {
 }
 
 fn fit_sorted(rate: F64, readings: [Reading]) -> Fit {
+  claim if succeeds { result.count == readings.size and is_determined(result) }
+
   if readings.size < 4 { fail NotDetermined.too_few }
   if not readings.any(reading => reading.time > 0.0 and reading.drawdown > 0.0) {
     fail NotDetermined.no_drawdown
@@ -90,6 +116,11 @@ pub fn Fit.ln_drawdown(self, reading: Reading) -> F64 {
 data Scaled { count: Size, unit: F64, pumped: List<Sample>, unpumped_sum: F64 }
 
 fn Scaled.new(readings: [Reading]) -> Scaled {
+  // Each reading after t = 0 is one sample.
+  claim identical(result.pumped, readings
+    .filter(it => it.time > 0.0)
+    .map(it => Sample { place: place_of(it), drawdown: it.drawdown / result.unit }))
+
   unit = readings.map(reading => reading.drawdown.abs()).max() else panic("there are readings")
   var pumped = List<Sample>(), unpumped_sum = 0.0
   for reading in readings {

@@ -66,6 +66,10 @@ pub type Curve { located: List<Lifted>, pub readonly values: List<F64> }
   where values.size == located.size
 
 pub fn Shape.curve(self, places: [Place]) -> Curve {
+  // So the search and `--curve` both have the W that `at` gives.
+  claim result.values.size == places.size
+  claim every at, place in places { identical(result.values[at], @value(place)) }
+
   located = @locate_all(places)
   var values = sweep.values(located.map(lifted => lifted.point()))
   for at, lifted in located {
@@ -76,6 +80,9 @@ pub fn Shape.curve(self, places: [Place]) -> Curve {
 }
 
 simd fn Shape.locate_all(self, places: [Place]) -> List<Lifted> {
+  claim result.size == places.size
+  claim every at, place in places { identical(result[at], @locate(place)) }
+
   var located = List.filled(places.size, Lifted { u: 0.0, r_over_b: 0.0, lift: 0.0 })
   for at in 0..places.size { located[at] = @locate(places[at]) }
   located
