@@ -6,7 +6,8 @@ Evaluates the Hantush leaky well function
 
 to a **relative error of 1e-12**, for 0 < u < 512 and 0 ≤ r/B < 512. Any other point is refused.
 The error is measured at the doubles nearest to the numbers that you give. That only matters for a u
-below 1e-314, where a double has few digits.
+below 1e-314, where a double has few digits. It also [fits an aquifer](#fitting-a-pumping-test) to a
+pumping test.
 
 Each point is placed on a grid of cells that span a factor of 2, and its cell chooses the branch:
 
@@ -32,8 +33,56 @@ comma. Blank lines are skipped, and `#` starts a comment. Lines end in LF or CR 
 lines end in CR alone is refused.
 
 The exit code is 1 if a seam's error is above the stated one, and 2 if the input is bad, or can't be
-read, or the output can't be written. But if their reader leaves early, as `head` does, `sweep` and
-`batches` end quietly with 141. So does `--help`, which gives 101 if its output is lost otherwise.
+read, or the output can't be written. It's 3 if an aquifer is not determined. But if their reader
+leaves early, as `head` does, `sweep`, `batches` and `fit` end quietly with 141. So does `--help`,
+which gives 101 if its output is lost otherwise.
+
+## Fitting a pumping test
+`fit Q [FILE] [--curve]` finds the transmissivity T, the storativity S and the leakage factor B, with
+no starting guess. Q is the constant pumping rate, and any consistent units will do. Each line is a
+reading: the distance r (above 0), the time t since pumping began (at least 0) and the drawdown s.
+Wells may be mixed. The lines are written as a sweep's are, and the first is skipped as a header if
+it holds no digit.
+
+    cat > tmp/test.csv <<END
+    r (m),t (d),s (m)
+    20,0.001,0.221
+    20,0.01,0.544
+    20,0.1,0.757
+    20,1,0.769
+    150,0.01,0.03
+    150,0.1,0.179
+    150,1,0.192
+    END
+    tmp/leaky fit 500 tmp/test.csv
+
+For 500 m³ a day, that prints T in m² a day, S, and B in meters, each with its standard error. Then
+come the aquitard's resistance c = B²/T in days, and the root mean square of the differences:
+
+    readings 7
+    T 2.490e2 1.708e0
+    S 4.113e-4 7.549e-6
+    B 1.968e2 2.993e0
+    c 1.555e2
+    rms 2.379e-3
+
+With `--curve` it prints instead a line for each reading, in the order given: r, t, s, the fitted
+drawdown, and s minus that.
+
+**The standard errors suppose that the readings scatter independently, and that the model is right.**
+A logger's drift, a tide or a nearby boundary makes the real errors larger, and often far larger. So
+look for a pattern in the last column of `--curve`.
+
+The fit has the least sum of squared differences from Q/(4πT) × W(u, r/B), where u = r²S/(4Tt). That
+drawdown counts as 0 if t is 0, or if u or r/B is 512 or more. A fit's variance is its sum over (the
+number of readings minus the number of values fitted), but at least the square of a millionth of the
+largest |s|. A simpler fit is as good if its sum is at most four leaky variances above the leaky one.
+- If steady drawdown is as good, the aquifer is not determined.
+- Otherwise, if the Theis curve is as good, that's the fit, with `B none` and `c none`.
+- The aquifer is also not determined if there are fewer than 4 readings, if there's no single best
+  fit, or if a standard error is undefined or exceeds its value.
+
+If it's not determined, nothing is printed, and standard error says why.
 
 ## Speed
 A sweep is cut into pieces, which are parsed, evaluated and printed on all cores, in vector
@@ -48,6 +97,8 @@ recent Xeon, 10 million such lines (400 MB) take:
 
 Nothing is printed until every line has been checked. So a large file is read twice, and the
 observations from a pipe are held in memory. `STET_CORES` limits the number of cores.
+
+A fit of a logger's 100,000 readings usually takes under a second on the same machine.
 
 ## How far to trust it
 **Proved:**
@@ -72,6 +123,12 @@ observations from a pipe are held in memory. `STET_CORES` limits the number of c
 - The quick check of a large file refuses a piece's first bad line, and what it passes can be
   parsed. This supposes that the library reads a decimal from 1e-300 to 500 as a number in the
   domain, which is tested.
+- The order of the readings changes no bit of a fit, nor whether there is one.
+- A fit's n is the number of readings, and is at least 4. None of its standard errors exceeds its
+  value. The search is handed each reading after t = 0 exactly once. That its sums, and those at
+  t = 0, add up to the rms is only tested.
+- The search and `--curve` have the same W at each reading, bit for bit. It comes from the function
+  that `at` calls. That it's given the right u and r/B is only tested.
 
 These proofs are of the stages. The few lines that hand one stage's result to the next are only
 tested, on whole runs.
@@ -92,9 +149,16 @@ tested, on whole runs.
   the points that they were written from.
 - Finding and measuring the seams, printing the reports, and the exit codes. For code 1, the program
   is run with a branch that's spoiled on one seam.
+- That a fit is the best of its kind. The search scans a grid of S/T and B, and descends from every
+  dip in it. With over 256 readings it scans their means in bins, and finishes on all of them. Exact
+  readings from generated aquifers have to give them back or be refused, and no aquifer on a plain
+  grid may fit scattered ones better.
+- The rest of a fit: reading its lines, the choice of its kind, its standard errors, its being the
+  same in other units, the lines of `--curve` and their order, and the time for 100,000 readings.
 
 **Checked at run time:** `seams` and the whole report measure the seams again on your machine. The
-second reading of a file is compared with the first, by a CRC-64 of each piece.
+second reading of a file is compared with the first, by a CRC-64 of each piece. A fit is refused
+unless its sum is level where the search ended.
 
 A change to a branch's arithmetic has to be made in its scalar version too, in src/scalar/, which
 the proof of the values compares it with.
