@@ -3,8 +3,8 @@
 ## Open questions about the spec
 - **What if two different aquifers fit equally well?** The ticket doesn't say. Here there's then no
   best fit, and the aquifer is not determined, since printing either could give back the wrong one.
-  That's only for a tie, to a millionth of the variance. A second fit that's merely close isn't
-  mentioned.
+  That's only for a tie, to a millionth of the variance, between fits that differ by more than the
+  standard errors. A second fit whose sum is merely close isn't mentioned.
 - **May one line of readings have both a comma and spaces as separators?** A sweep's line has only
   one gap, so it doesn't settle this. Here each gap may be either, and `30, 0.5 0.2` is a reading.
 
