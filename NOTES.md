@@ -1,12 +1,10 @@
 # Notes
 
 ## Open questions about the spec
-- **What if two different aquifers fit equally well?** The ticket doesn't say. Here there's then no
-  best fit, and the aquifer is not determined, since printing either could give back the wrong one.
-  That's only for a tie, to a millionth of the variance, between fits that differ by more than the
-  standard errors. A second fit whose sum is merely close isn't mentioned.
-- **May one line of readings have both a comma and spaces as separators?** A sweep's line has only
-  one gap, so it doesn't settle this. Here each gap may be either, and `30, 0.5 0.2` is a reading.
+- **With `--depths`, what if a well has several readings at t = 0?** The ticket speaks of just one.
+  Here they're accepted if they're equal, and each counts in n. If they differ, the sheet is refused.
+  Taking the first or the last would break rule 8. Their mean would not, but it would hide two wells
+  that are at the same distance and have different marks.
 
 ## Rules that must always hold
 1. No value is silently wrong: W is within a relative error of 1e-12 everywhere in the supported
@@ -23,6 +21,8 @@
 8. The order of the readings never changes a fit's six lines.
 9. Every reading counts exactly once, and `--curve` lists it in its original place, using the W that
    `at` gives.
+10. With `--depths`, the fit is that of the drawdowns, so the height of a well's mark doesn't matter:
+    adding one amount to all of its depths leaves the fit as it was, rounding aside.
 
 ## Other rules
 - A batch is as long as it can be: it only ends where the branch changes. A sweep is never sorted,
@@ -39,6 +39,14 @@
   after it's opened are left out.
 - A number that's too small for a double is read as 0.
 - A reading at t = 0 counts in n and in the sum, like any other.
+- With `--depths`, a bad line is named first, and then the first line of a well that has no resting
+  depth. Failing those, it's the first line that's at t = 0 and differs from its well's earlier one, or
+  whose drawdown is too large for a double. All of these exit with 2, however few the readings.
+- Depths are subtracted as doubles. So a drawdown that's halfway between two figures of four digits
+  in decimal may be spelled as either.
+- Each gap in a line of readings may be a comma or spaces, so `30 0,5` is r = 30, t = 0 and s = 5.
+- Two aquifers tie, and are refused, if their sums are within a millionth of the variance and they
+  differ by more than the standard errors.
 - Where a sum only tends to its least value, as a leaky one does when B grows without end, that limit
   is the least sum in the test for "as good".
 - A fit's results may lie outside the range of a double, and are printed all the same. Where its u is
