@@ -5,6 +5,10 @@ import ./pieces
 pub data Reading { distance: F64, time: F64, drawdown: F64 }
   where 0.0 < distance <= F64.max_value(), 0.0 <= time <= F64.max_value(), drawdown.is_finite()
 
+// A line's number, and the three numbers on it. The third is a drawdown or a depth to water.
+pub data Row { number: Int, distance: F64, time: F64, level: F64 }
+  where 0.0 < distance <= F64.max_value(), 0.0 <= time <= F64.max_value(), level.is_finite()
+
 pub data BadLine { number: Int, reason: Reason }
 
 pub table Reason    | message: LogLine {
@@ -18,9 +22,16 @@ pub BadLine is Shown {
   fn text(self) -> LogLine { "line {@number}: {@reason.message}" }
 }
 
+// Takes each line's third number as its drawdown.
+pub fn parse(input: [u8]) -> List<Reading> { parse_rows(input).map(row => row.reading(row.level)) }
+
+pub fn Row.reading(self, drawdown: F64) -> Reading {
+  Reading { distance: @distance, time: @time, drawdown }
+}
+
 // Takes the whole input, which may begin with a byte-order mark.
-pub fn parse(input: [u8]) -> List<Reading> {
-  var readings = List<Reading>(), may_be_header = true
+pub fn parse_rows(input: [u8]) -> List<Row> {
+  var rows = List<Row>(), may_be_header = true
   for at, line in input[pieces.skip_mark(input)..].lines() {
     // What follows such a CR was meant as another line, and a comment would swallow it.
     if line.trim().has('\r') { fail BadLine { number: at + 1, reason: :lone_cr } }
@@ -29,16 +40,16 @@ pub fn parse(input: [u8]) -> List<Reading> {
     if content.is_empty() { continue }
     is_header = may_be_header and not content.any(byte => byte.is_digit())
     may_be_header = false
-    if not is_header { readings.push(parse_reading(content, at + 1)) }
+    if not is_header { rows.push(parse_row(content, at + 1)) }
   }
 
-  readings
+  rows
 }
 
-fn parse_reading(content: [u8], number: Int) -> Reading {
+fn parse_row(content: [u8], number: Int) -> Row {
   (first, after_first) = cut_field(content)
   (second, third) = cut_field(after_first)
-  (some(distance), some(time), some(drawdown)) = (
+  (some(distance), some(time), some(level)) = (
     first.to_float(),
     second.to_float(),
     third.to_float(),
@@ -46,7 +57,7 @@ fn parse_reading(content: [u8], number: Int) -> Reading {
 
   if not (distance > 0.0) { fail BadLine { number, reason: :distance } }
   if not (time >= 0.0) { fail BadLine { number, reason: :time } }
-  Reading { distance, time, drawdown }
+  Row { number, distance, time, level }
 }
 
 const field_bytes = ascii_set_where(byte => not byte.is_space() and byte != ',')
