@@ -24,14 +24,17 @@ fn with_error(estimate: Estimate) -> Text {
 }
 
 // A line for each reading: r, t, s, the fitted drawdown, and s minus that.
-pub fn curve(found: Fit, all: [Reading]) -> Text {
-  all.map(reading => curve_line(found, reading)).join("")
+pub fn curve(found: Fit, all: [Reading], from_depths: Bool) -> Text {
+  all.map(reading => curve_line(found, reading, from_depths)).join("")
 }
 
-fn curve_line(found: Fit, reading: Reading) -> Text {
+fn curve_line(found: Fit, reading: Reading, from_depths: Bool) -> Text {
   Reading { distance, time, drawdown } = reading
   ln_fitted = found.ln_drawdown(reading)
-  "{distance} {time} {drawdown} {figures.from_ln(ln_fitted)} {difference(drawdown, ln_fitted)}\n"
+
+  // A drawdown that was worked out is a result, and one that was given keeps all of its digits.
+  s = if from_depths { figures.text(drawdown) } else { "{drawdown}" }
+  "{distance} {time} {s} {figures.from_ln(ln_fitted)} {difference(drawdown, ln_fitted)}\n"
 }
 
 fn difference(drawdown: F64, ln_fitted: F64) -> Text {

@@ -3,12 +3,13 @@ import cli
 import io
 import ./benchmark
 import ./branch_map
+import ./depths
 import ./drawdown
 import ./fit
 import ./fit_report
 import ./grid { Branch, Point }
 import ./pipeline
-import ./readings
+import ./readings { Reading }
 import ./seam_report
 import ./seams
 import ./sweep
@@ -28,7 +29,8 @@ type Command =
   | report  // print the map, the seams and the times, as with no command
 
 data FitOptions {
-  curve: Bool,  // print each reading with its fitted drawdown, and the difference
+  curve: Bool,   // print each reading with its fitted drawdown, and the difference
+  depths: Bool,  // read depths to water, and subtract each well's depth at t = 0
 }
 
 // The pumping rate.
@@ -43,12 +45,21 @@ fn print_batches(points: [Point]) {
   })
 }
 
+fn parse_test(input: [u8], options: FitOptions) -> List<Reading> {
+  if options.depths { depths.drawdowns(readings.parse_rows(input)) } else { readings.parse(input) }
+}
+
 // Returns the exit code, which is 3 if the aquifer is not determined.
 fn print_fit(rate: Rate, path: Path?, options: FitOptions) -> u8 {
   input = io.reader_or_stdin(path)
-  all = readings.parse(input.read_all())
+  all = parse_test(input.read_all(), options)
   found = fit.fit(rate, all) catch reason { return io.report(3, "leaky: {reason}") }
-  text = if options.curve { fit_report.curve(found, all) } else { fit_report.summary(found) }
+  text = if options.curve {
+    fit_report.curve(found, all, from_depths: options.depths)
+  } else {
+    fit_report.summary(found)
+  }
+
   io.with_stdout(add => add(text))
   0
 }

@@ -265,3 +265,102 @@ test "fit --curve lists each reading in its place, with its fitted drawdown" wit
       == not_determined("there are fewer than 4 readings")
   })
 }
+
+test "fit takes a line that mixes a comma and spaces, and a drawdown at t = 0 as it is"
+    with scenarios {
+  input = "20 0 0.004\n20 0.001 0.221\n20 0.01 0.544\n20 0.1 0.757\n20 1 0.769\n"
+    + "150, 0.01 0.03\n150 0.1, 0.179\n150 1 0.192\n"
+  expected = "readings 8\nT 2.490e2 1.810e0\nS 4.113e-4 8.000e-6\nB 1.968e2 3.172e0\nc 1.555e2\n"
+    + "rms 2.637e-3\n"
+  with_tool(() => {
+    expect run_command("fit 500", input: input) == CommandResult { stdout: expected }
+  })
+}
+
+test "fit --depths fits a field sheet's two wells, each from its own resting depth" with scenarios {
+  sheet = "r (m),t (d),depth (m)\r\n20,0,4.312\r\n20,0.001,4.533\r\n20,0.003,4.702\r\n"
+    + "20,0.01,4.856\r\n20,0.1,5.069\r\n20,1,5.081\r\n150,0,6.87\r\n150,0.01,6.9\r\n"
+    + "150,0.03,6.979\r\n150,0.1,7.049\r\n150,1,7.062\r\n"
+  expected = "readings 11\nT 2.480e2 2.745e0\nS 3.994e-4 9.994e-6\nB 1.947e2 4.756e0\n"
+    + "c 1.528e2\nrms 4.590e-3\n"
+  with_tool(() => {
+    write_file("sheet.csv", sheet)
+    expect run_command("fit 500 sheet.csv --depths") == CommandResult { stdout: expected }
+  })
+}
+
+test "fit --depths takes negative depths, and a resting depth that comes last" with scenarios {
+  input = "# a flowing well, whose water stands above the mark\n40 1 -0.358\n40 2 -0.287\n"
+    + "40 4 -0.191\n40 8 -0.109\n40 15 -0.013\n40 30 0.08\n40 60 0.168\n40 120 0.267\n"
+    + "40 240 0.363\n40 480 0.452\n40.0 0 -0.5\n"
+  expected =
+    "readings 11\nT 3.180e-1 1.868e-3\nS 2.060e-4 4.413e-6\nB none\nc none\n" + "rms 3.885e-3\n"
+  with_tool(() => {
+    expect run_command("fit --depths 0.55", input: input) == CommandResult { stdout: expected }
+  })
+}
+
+test "fit --curve --depths spells each drawdown to four digits" with scenarios {
+  input = "150 0 12.25\n20 0 9.6\n20 0.001 9.821\n150 0.001 12.248\n20 0.01 10.144\n"
+    + "150 0.01 12.28\n20 0.1 10.357\n20 0.1 10.361\n150 0.1 12.429\n150 1 12.442\n"
+    + "20 1 10.369\n"
+  expected = """
+    150 0 0 0 0
+    20 0 0 0 0
+    20 0.001 2.210e-1 2.192e-1 1.813e-3
+    150 0.001 -2.000e-3 1.344e-6 -2.001e-3
+    20 0.01 5.440e-1 5.446e-1 -6.422e-4
+    150 0.01 3.000e-2 3.541e-2 -5.412e-3
+    20 0.1 7.570e-1 7.575e-1 -5.168e-4
+    20 0.1 7.610e-1 7.575e-1 3.483e-3
+    150 0.1 1.790e-1 1.778e-1 1.179e-3
+    150 1 1.920e-1 1.915e-1 5.235e-4
+    20 1 7.690e-1 7.721e-1 -3.125e-3
+
+    """
+  with_tool(() => {
+    expect run_command("fit 500 --curve --depths", input: input)
+      == CommandResult { stdout: expected }
+  })
+}
+
+test "fit --depths names a bad line, or else the first that has no drawdown" with scenarios {
+  no_rest = "r t depth\n20 0 4.312\n20 0.001 4.533\n\n150 0.01 6.9\n60 0.01 5.5\n"
+    + "20 0.01 4.856\n150 0.1 7.049\n"
+  dry = "20 0.001 4.533\n20 0.01 4.856\n20 0.1 dry\n20 1 5.081\n"
+  with_tool(() => {
+    expect run_command("fit 500 --depths", input: no_rest)
+      == refusal("line 5: its well's resting depth is missing, as no line has this r and t = 0")
+    expect run_command("fit 500 --depths", input: dry)
+      == refusal("line 3: expected three finite numbers, r, t and s")
+    expect run_command("fit 500 --depths", input: "20 0 4.3\n20 0 4.4\n")
+      == refusal("line 2: its well already has a different resting depth")
+    expect run_command("fit 500 --depths", input: "20 1 1e308\n20 0 -1e308\n")
+      == refusal("line 1: its drawdown is too large for a double")
+  })
+}
+
+test "fit --depths refuses water levels that were given as heights" with scenarios {
+  input = "20 0 31.2\n20 0.001 30.979\n20 0.01 30.656\n20 0.1 30.443\n20 1 30.431\n"
+  with_tool(() => {
+    expect run_command("fit 500 --depths", input: input)
+      == not_determined("no reading after pumping began shows a drawdown")
+  })
+}
+
+test "depths give the answer that their drawdowns do, whatever the marks' heights" with scenarios {
+  marks = each((0.0, 0.0), (4.312, 6.87), (-0.5, 1234.567), (-98765.4321, 0.001))
+  drawdowns = [0.769, 0.757, 0.544, 0.221, 0.0, 0.192, 0.179, 0.03, -0.002, 0.0]
+  var plain_lines = "", sheet = ""
+  for at, s in drawdowns {
+    (r, mark) = if at < 5 { (20, marks.0) } else { (150, marks.1) }
+    t = [1.0, 0.1, 0.01, 0.001, 0.0][at % 5]
+    plain_lines.add("{r} {t} {s}\n")
+    sheet.add("{r} {t} {(mark + s).to_fixed(4)}\n")
+  }
+
+  with_tool(() => {
+    expected = run_command("fit 500", input: plain_lines)
+    expect expected.exit_code == 0 and run_command("fit 500 --depths", input: sheet) == expected
+  })
+}

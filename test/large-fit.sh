@@ -35,6 +35,12 @@ tr , ' ' < in | paste -d ' ' - curve | awk -v rms="$(sed -n 's/^rms //p' out)" '
   { sum += $8 * $8 }
   END { if (NR != 100000 || (sqrt(sum / NR) / rms - 1) ^ 2 > 1e-6) exit 1 }'
 
+# As depths below two marks, with the resting depths last, they give the fit of their drawdowns.
+printf '30,0,0\n120,0,0\n' | cat in - > drawdowns
+awk -F , '{ printf "%s,%s,%.9f\n", $1, $2, $3 + ($1 == 30 ? 41.27 : -0.05) }' drawdowns > depths
+timeout 5 "$PROGRAM" fit 760 depths --depths > out
+"$PROGRAM" fit 760 drawdowns | cmp - out
+
 # A logger that never felt the pump is refused as quickly.
 log_two_wells 1 0.002
 code=0
