@@ -38,11 +38,11 @@ leaves early, as `head` does, `sweep`, `batches` and `fit` end quietly with 141.
 which gives 101 if its output is lost otherwise.
 
 ## Fitting a pumping test
-`fit Q [FILE] [--curve]` finds the transmissivity T, the storativity S and the leakage factor B, with
-no starting guess. Q is the constant pumping rate, and any consistent units will do. Each line is a
-reading: the distance r (above 0), the time t since pumping began (at least 0) and the drawdown s.
-Wells may be mixed. The lines are written as a sweep's are, and the first is skipped as a header if
-it holds no digit.
+`fit Q [FILE] [--curve] [--depths]` finds the transmissivity T, the storativity S and the leakage
+factor B, with no starting guess. Q is the constant pumping rate, and any consistent units will do.
+Each line is a reading: the distance r (above 0), the time t since pumping began (at least 0) and the
+drawdown s. Wells may be mixed. The lines are written as a sweep's are, and one may mix commas and
+spaces. The first is skipped as a header if it holds no digit.
 
     cat > tmp/test.csv <<END
     r (m),t (d),s (m)
@@ -84,6 +84,46 @@ largest |s|. A simpler fit is as good if its sum is at most four leaky variances
 
 If it's not determined, nothing is printed, and standard error says why.
 
+Two aquifers that tie are refused, but **one that fits only nearly as well isn't mentioned.** When few
+readings rise above the scatter, such an aquifer can lie many standard errors from the printed one.
+
+### From depths to water
+With `--depths`, a line's third number is the depth to water below a fixed mark on its well, and is
+negative if the water stands above the mark. Lines whose r is the same number belong to one well. Its
+resting depth is its reading at t = 0, which may be anywhere in the input, and a reading's drawdown
+is its depth minus that.
+
+    cat > tmp/sheet.csv <<END
+    r (m),t (d),depth (m)
+    20,0,4.312
+    20,0.001,4.533
+    20,0.003,4.702
+    20,0.01,4.856
+    20,0.1,5.069
+    20,1,5.081
+    150,0,6.87
+    150,0.01,6.9
+    150,0.03,6.979
+    150,0.1,7.049
+    150,1,7.062
+    END
+    tmp/leaky fit 500 tmp/sheet.csv --depths
+
+The fit is as if those drawdowns had been given, so the readings at t = 0 count too:
+
+    readings 11
+    T 2.480e2 2.745e0
+    S 3.994e-4 9.994e-6
+    B 1.947e2 4.756e0
+    c 1.528e2
+    rms 4.590e-3
+
+With `--curve`, the third column is the drawdown, to four digits. If a well has no reading at t = 0,
+or has two that differ, nothing is printed, a line is named, and the exit code is 2.
+
+**An error in a resting depth shifts all of that well's drawdowns, which the standard errors don't
+allow for.**
+
 ## Speed
 A sweep is cut into pieces, which are parsed, evaluated and printed on all cores, in vector
 registers. It's quickest with each well's readings together and in order of time. On four cores of a
@@ -123,7 +163,11 @@ A fit of a logger's 100,000 readings usually takes under a second on the same ma
 - The quick check of a large file refuses a piece's first bad line, and what it passes can be
   parsed. This supposes that the library reads a decimal from 1e-300 to 500 as a number in the
   domain, which is tested.
-- The order of the readings changes no bit of a fit, nor whether there is one.
+- With `--depths`, each reading keeps its place, its r and its t, and its drawdown is its depth minus
+  its own well's resting depth, wherever that's given. If a well has none, the first line of such a
+  well is named. The only other sheets that this step refuses have two resting depths that differ
+  for one well, or a drawdown that's too large for a double.
+- Given the drawdowns, the order of the readings changes no bit of a fit, nor whether there is one.
 - A fit's n is the number of readings, and is at least 4. None of its standard errors exceeds its
   value. The search is handed each reading after t = 0 exactly once. That its sums, and those at
   t = 0, add up to the rms is only tested.
@@ -155,6 +199,7 @@ tested, on whole runs.
   grid may fit scattered ones better.
 - The rest of a fit: reading its lines, the choice of its kind, its standard errors, its being the
   same in other units, the lines of `--curve` and their order, and the time for 100,000 readings.
+- That the height of a well's mark leaves a fit from depths as it was, rounding aside.
 
 **Checked at run time:** `seams` and the whole report measure the seams again on your machine. The
 second reading of a file is compared with the first, by a CRC-64 of each piece. A fit is refused
