@@ -141,41 +141,46 @@ observations from a pipe are held in memory. `STET_CORES` limits the number of c
 A fit of a logger's 100,000 readings usually takes under a second on the same machine.
 
 ## How far to trust it
-**Proved:**
+The proofs are of the bookkeeping: which branch a point gets, and that nothing is lost or moved.
+**That W is accurate, and that a fit is the best one, are only tested.** Each proof covers one stage.
+The lines that hand a stage's result to the next, and the text that's printed, are only tested too.
+
+**Proved of points and batches:**
 - A point is accepted, unchanged, exactly when it's in the domain above.
 - Every cell has exactly one branch, and every point gets the branch that the table above gives it.
-- Each batch lies within one branch, and together the batches cover every observation that was split
-  exactly once, in its original order. `batches` splits the whole sweep, and `sweep` a piece at a
-  time.
-- Each observation of a piece is evaluated by its own branch, in its own place, and gets bit for bit
-  the value that it has by itself. That this value is close to W is only tested.
-- The pieces of a file or a pipe are whole lines, and make up the input, less a byte-order mark.
-  This supposes that the input doesn't change while it's read.
-- Every piece of a large file is checked, and then has its turn to be printed, once and in order.
-  Any other input is read to its end, and is refused if a piece can't be parsed. Its pieces' points
-  are held in order, and come back bit for bit. Either way, `sweep` prints nothing until the last
-  piece has passed. That the cores hand their results over in order is taken from the library, and
-  that what's printed in a piece's turn is its results is only tested.
-- Each line of a piece that isn't blank or a comment gives one point, in order, with that line's
-  r/B. No good line is refused, and no text makes the parser panic. Its plain path gives the line's
-  u as the library reads it. Its fast path takes only decimals, and leaves a u that it finds outside
-  the domain to the plain one. That the fast path works out the right u is only tested.
-- The quick check of a large file refuses a piece's first bad line, and what it passes can be
-  parsed. This supposes that the library reads a decimal from 1e-300 to 500 as a number in the
+- Each batch lies within one branch, and together the batches cover every observation exactly once,
+  in its original order. `batches` splits the whole sweep, and `sweep` splits each piece of it.
+- In a sweep, each observation gets, in its own place, bit for bit the value that it has by itself.
+
+**Proved of reading a sweep,** provided that the input doesn't change meanwhile. None of this covers
+`fit`, which has its own reader.
+- The input is cut into pieces of whole lines. Nothing is repeated, and only a byte-order mark is
+  left out.
+- `sweep` prints nothing until every piece has been read and has passed its check.
+- Each piece of a large file has its turn to be printed, once and in order. The points of any other
+  input are held in order, and come back unchanged. This relies on Stet's library to hand over the
+  cores' results in order.
+- Each line that isn't blank or a comment gives one point, in order. No good line is refused, and no
+  text crashes the parser.
+- The quick first reading of a large file finds each piece's first bad line, and passes only what can
+  be parsed. This supposes that the library reads a decimal from 1e-300 to 500 as a number in the
   domain, which is tested.
+- A line that's parsed by itself gives the u that's written on it. In a run of lines with one r/B, a
+  faster method works out u, and that's only tested.
+- Each point has its own line's r/B. But the proofs use the parser's own code to pick out r/B and to
+  spot a stray CR, so that code, and with it what counts as a good line, is only tested.
+
+**Proved of a fit,** once its lines have been read:
 - With `--depths`, each reading keeps its place, its r and its t, and its drawdown is its depth minus
   its own well's resting depth, wherever that's given. If a well has none, the first line of such a
   well is named. The only other sheets that this step refuses have two resting depths that differ
   for one well, or a drawdown that's too large for a double.
 - Given the drawdowns, the order of the readings changes no bit of a fit, nor whether there is one.
-- A fit's n is the number of readings, and is at least 4. None of its standard errors exceeds its
-  value. The search is handed each reading after t = 0 exactly once. That its sums, and those at
-  t = 0, add up to the rms is only tested.
-- The search and `--curve` have the same W at each reading, bit for bit. It comes from the function
-  that `at` calls. That it's given the right u and r/B is only tested.
-
-These proofs are of the stages. The few lines that hand one stage's result to the next are only
-tested, on whole runs.
+- A fit's n is the number of readings, and each reading after t = 0 is handed to the search exactly
+  once. That each then counts once in the sum and the rms is only tested.
+- The search works out W for many readings at once, and `--curve` for one at a time. For the same
+  aquifer, the two ways agree bit for bit, and both use the function that `at` calls. Working out u and
+  r/B for it, and turning W into a drawdown, are only tested.
 
 **Only tested:**
 - The error bound. It's compared with the reference at every cell's corners, at points inside the
@@ -197,13 +202,16 @@ tested, on whole runs.
   dip in it. With over 256 readings it scans their means in bins, and finishes on all of them. Exact
   readings from generated aquifers have to give them back or be refused, and no aquifer on a plain
   grid may fit scattered ones better.
-- The rest of a fit: reading its lines, the choice of its kind, its standard errors, its being the
-  same in other units, the lines of `--curve` and their order, and the time for 100,000 readings.
+- The rest of a fit: reading and numbering its lines, the choice of its kind, its standard errors, its
+  being the same in other units, the lines of `--curve` and their order, and the time for 100,000
+  readings.
+- That good readings get a fit at all. No proof rules out a needless "not determined".
 - That the height of a well's mark leaves a fit from depths as it was, rounding aside.
 
 **Checked at run time:** `seams` and the whole report measure the seams again on your machine. The
-second reading of a file is compared with the first, by a CRC-64 of each piece. A fit is refused
-unless its sum is level where the search ended.
+second reading of a file is compared with the first, by a CRC-64 of each piece. Every fit is checked
+before it's printed, and is refused unless it has at least 4 readings, no standard error above its
+value, and a sum that's level where the search ended.
 
 A change to a branch's arithmetic has to be made in its scalar version too, in src/scalar/, which
 the proof of the values compares it with.
