@@ -43,3 +43,52 @@ with 0 and give no warning. "The sheet" is README.md's for `--depths`, which giv
 6. One well's 100,000 readings took up to 5.5 s to be refused, with a spreadsheet's dates (from 46000)
    given as t by mistake. The ticket for `fit` allowed 5 s. Logs with proper times took at most 3.9 s,
    when they included the recovery.
+
+## 2027-01-07, at 6538564: one bug
+**Bug: a long log whose last reading is far too high gets a fit that isn't the best of its kind.**
+A logger that's lifted out of the water before it's stopped leaves such a reading. Here's a day's log:
+
+    awk 'BEGIN { for (t = 1; t < 1440; t++) printf "30 %d %.3f\n", t, 0.1 * log(1 + t / 50)
+                 print 30, 1440, 20 }' | tmp/main fit 1
+
+- **What it did:** it exited with 0, and printed a Theis fit with `T 6.155e-1 1.406e-1`,
+  `S 1.237e-1 4.151e-2` and `rms 5.177e-1`. That's a sum of squares of 385.9.
+- **The right answer** is "not determined", with exit code 3. README.md says that the fit has the least
+  sum, and so does rule 7. But the Theis curve with T = 1e-226 and S = 3.259e-223 has a sum of 280.5.
+  With S/T = 3276 and T = 3.848e-228 it's 99.27, the least that I found. Only the last reading has a
+  fitted drawdown there, so the standard errors are undefined. All three sums are from mpmath.
+- **The harm:** the printed aquifer looks plausible, so the user isn't sent to look for the bad reading.
+  Without that reading, T is 0.8604 and S is 0.08203.
+- **How often:** a last reading of 12, 15 or 25 does the same, and one of 30 is refused. So are logs of
+  256 or 600 readings that end in any of those. It showed in 3 of the 4,500 troubled logs below, which
+  had 450 to 578 readings. In each, a well's last reading was 19 to 30 times the others' largest.
+
+**Tried,** on the built program, where the first review didn't look:
+- 4,500 logs of about 270 to 700 readings, with spikes, tides, heavy scatter and wells that disagree,
+  and 2,600 tests of 20 to 60 wells. They were compared with a scratch build that scans every reading on
+  a finer grid, which found the bug and item 8. No two printed fits differed.
+- 6,800 fits and their standard errors, against an independent W and fitter: hundreds of wells, rings of
+  wells, bursts, short windows, and a few readings repeated many times. It found no printed fit wrong.
+  It doubted 57 refusals, and the scratch build upheld all but one, which is like item 8.
+- 15,000 small fits with numbers from 5e-324 to the largest double, or one bit apart, some with
+  `--curve` and `--depths`. None panicked or took a second.
+- 36 logs of 100,000 readings, with steps, codes such as -9999, and swapped columns. The slowest took
+  4.8 s.
+- W at 790,000 points, against an independent integral: subnormal numbers, the domain's edges, and each
+  threshold inside a branch. The worst error was 1.04e-13, near u = 255 and r/B = 512.
+- 2 million sweep lines of awkward numerals, such as halfway cases and neighbors of powers of 2 and 10.
+  Each was read and spelled rightly. Valgrind's emulated processor gave the same bytes for 40,000 lines.
+- Odd arguments, closed streams, folders, UTF-16, a file given twice, a sweep appended to its own
+  input, a line of 300 MB, and 1 to 64 cores.
+
+**For the owner to decide,** besides the six above:
+7. Rounding isn't independent scatter, and README.md's warning doesn't name it. Take Q = 500, T = 250,
+   S = 0.0004 and B = 400, in meters and days. At r = 1500, log each second for 100,000 s, to the
+   millimeter, so that the drawdown reaches 0.005. The fit gives T = 104.3 ± 2.1, with no warning.
+8. A test with dozens of wells, few of which feel the pump, can be refused for a reason that isn't true.
+   Rule 7 allows a refusal, and these readings are thin, so I don't count it as a bug. This one says "a
+   standard error is undefined, or exceeds its value", though its best fit has T = 86.65 ± 7.2 and S
+   within 7%. With `i < 36`, which only drops four wells that show nothing, it prints that T.
+
+       awk 'BEGIN { for (i = 0; i < 40; i++) for (k = 0; k < 7; k++)
+         print 100 * 1.1^i, 0.006 / 2^k, (k || i > 1 ? 0 : i ? 0.001 : 0.003) }' | tmp/main fit 3000
