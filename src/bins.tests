@@ -26,3 +26,12 @@ test "two wells that are close together are kept apart" {
   logged = List.filled_by(1000, k => sample_at(0.01 * F64(k % 2), F64(k + 1).ln(), F64(k % 2)))
   expect condense(logged, 32).all(sample => sample.drawdown == 0.0 or sample.drawdown == 1.0)
 }
+
+test "a spike at the end of any well that leads isn't averaged away" {
+  // The far well's log goes on for long enough to have the least lag.
+  logged = [(0.0, 1.0), (1.0, 20.0)].flat_map(((ln_r, interval)) => {
+    List.filled_by(1000, k => sample_at(ln_r, (interval * F64(k + 1)).ln(), F64(k / 999)))
+  })
+
+  expect condense(logged, 256).count(sample => sample.drawdown == 1.0) == 2
+}

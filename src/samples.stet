@@ -6,6 +6,20 @@ import ./type_curve { Curve, Place, Shape }
 // Drawdowns are in a unit that keeps them from -1 to 1.
 pub data Sample { place: Place, drawdown: F64, weight: F64 = 1.0 }
 
+// How far each sample's ln lag is above the least of those that are at least as near. A curve falls
+// with both r and the lag, so only a sample that's 0 behind can have a drawdown to itself.
+pub fn behind_the_lead(all: [Sample]) -> List<F64> {
+  nearest_first =
+    List.filled_by(all.size, at => at).sorted_by(at => (all[at].place.ln_r, all[at].place.ln_lag()))
+  var behind = List.filled(all.size, 0.0), lead = F64.infinity()
+  for at in nearest_first {
+    lead = min(lead, all[at].place.ln_lag())
+    behind[at] = all[at].place.ln_lag() - lead
+  }
+
+  behind
+}
+
 pub type Samples {
   pub readonly places: List<Place>,
   weights: List<F64>,

@@ -28,7 +28,7 @@ fn scan(samples: Samples) -> Found {
   // A curve that's nearly steady has a narrow dip, which may lie between the usual rows.
   rows = b_ticks(places, farthest_row) + [steady[0].shape.ln_b]
   leaky = parallel.map(rows, ln_b => descend_from_dips(samples, row(places, ln_b))).flatten()
-  Found { steady, theis, leaky: leaky.sorted_by(trial => trial.sum) }
+  Found { steady, theis, leaky: best_first(leaky) }
 }
 
 fn refine(samples: Samples, rough: Found) -> Found {
@@ -46,7 +46,11 @@ fn refine(samples: Samples, rough: Found) -> Found {
     barely_unsteady(steady[0].shape, samples.places),
   ]
 
-  Found { steady, theis, leaky: descend_from(samples, starts) }
+  leaky = descend_from(samples, starts)
+
+  // The bins may also have hidden a Theis curve that the best leaky one has come close to.
+  unleaked = descend_from(samples, [Shape { ..leaky[0].shape, ln_b: ln_zero }])
+  Found { steady, theis: best_first(theis + unleaked), leaky }
 }
 
 fn is_level_with(end: Trial, limits: [Trial]) -> Bool {
@@ -103,8 +107,10 @@ fn descend_from_dips(samples: Samples, shapes: [Shape]) -> List<Trial> {
 }
 
 fn descend_from(samples: Samples, starts: [Shape]) -> List<Trial> {
-  parallel.map(starts, start => descent.descend(samples, start)).sorted_by(trial => trial.sum)
+  best_first(parallel.map(starts, start => descent.descend(samples, start)))
 }
+
+fn best_first(ends: [Trial]) -> List<Trial> { ends.sorted_by(trial => trial.sum) }
 
 // A scan begins just before the last drawdown is cut off to 0.
 const ln_last = axis_end.ln() - 1e-9
