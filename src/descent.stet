@@ -6,10 +6,10 @@ import ./samples { Evaluation, Samples, Trial }
 import ./type_curve { Shape, ln_zero }
 
 // It first finds the floor of the valley that it's in, at the same b, and then follows the valley.
-pub fn descend(samples: Samples, start: Shape) -> Trial {
+pub fn descend(samples: Samples, start: Shape, steps: Size = most_steps) -> Trial {
   var here = samples.evaluate(start)
-  if start.ln_a != ln_zero { here = walk(samples, here, moves_b: false) }
-  if start.ln_b != ln_zero { here = walk(samples, here, moves_b: true) }
+  if start.ln_a != ln_zero { here = walk(samples, here, steps, moves_b: false) }
+  if start.ln_b != ln_zero { here = walk(samples, here, steps, moves_b: true) }
   here.trial
 }
 
@@ -22,11 +22,11 @@ pub fn gain_left(samples: Samples, evaluation: Evaluation) -> F64 {
 // Most walks take about ten. One that's cut off here still has some gain left, which shows it.
 const most_steps = 200
 
-fn walk(samples: Samples, take start: Evaluation, moves_b: Bool) -> Evaluation {
+fn walk(samples: Samples, take start: Evaluation, steps: Size, moves_b: Bool) -> Evaluation {
   // Far out along the logarithm, where W is large, it takes a long step to change the curve.
   var radius = max(0.5, (start.curve.values.max() else 0.0) / 64.0)
   var here = start, bowl = Bowl(samples, here, moves_b)
-  for _ in 0..most_steps {
+  for _ in 0..steps {
     Trial { shape, sum, .. } = here.trial
     rounding = rounding_in(sum, F64(samples.places.size))
     step = bowl.step_within(radius) else break
@@ -42,7 +42,7 @@ fn walk(samples: Samples, take start: Evaluation, moves_b: Bool) -> Evaluation {
     // A straight step climbs the side of a valley that bends. Short steps would only crawl along
     // it.
     if moves_b and sum - next.trial.sum < 0.75 * promised {
-      next = walk(samples, next, moves_b: false)
+      next = walk(samples, next, steps, moves_b: false)
     }
 
     gained = sum - next.trial.sum

@@ -33,8 +33,8 @@ fn scan(samples: Samples) -> Found {
 
 fn refine(samples: Samples, rough: Found) -> Found {
   (steady, theis) = parallel.both_complete(
-    () => descend_from(samples, distinct_starts(rough.steady)),
-    () => descend_from(samples, distinct_starts(rough.theis)),
+    () => race_from(samples, distinct_starts(rough.steady)),
+    () => race_from(samples, distinct_starts(rough.theis)),
   )
 
   // No descent can leave a limit, where nothing slopes. So one that ended there is started again
@@ -46,10 +46,10 @@ fn refine(samples: Samples, rough: Found) -> Found {
     barely_unsteady(steady[0].shape, samples.places),
   ]
 
-  leaky = descend_from(samples, starts)
+  leaky = race_from(samples, starts)
 
   // The bins may also have hidden a Theis curve that the best leaky one has come close to.
-  unleaked = descend_from(samples, [Shape { ..leaky[0].shape, ln_b: ln_zero }])
+  unleaked = race_from(samples, [Shape { ..leaky[0].shape, ln_b: ln_zero }])
   Found { steady, theis: best_first(theis + unleaked), leaky }
 }
 
@@ -108,6 +108,25 @@ fn descend_from_dips(samples: Samples, shapes: [Shape]) -> List<Trial> {
 
 fn descend_from(samples: Samples, starts: [Shape]) -> List<Trial> {
   best_first(parallel.map(starts, start => descent.descend(samples, start)))
+}
+
+// Most descents end within their first lap.
+const steps_in_lap = 20
+const most_laps = 10
+
+// A step over a long log is slow, and a descent may crawl for hundreds of them, in the wrong valley
+// or along the cut-off. So only the one that's ahead after a lap goes on, and only while it gains.
+fn race_from(samples: Samples, starts: [Shape]) -> List<Trial> {
+  var ends =
+    best_first(parallel.map(starts, start => descent.descend(samples, start, steps_in_lap)))
+  for _ in 1..most_laps {
+    next = descent.descend(samples, ends[0].shape, steps_in_lap)
+    has_stalled = is_level_with(next, ends[..1])
+    if next.sum < ends[0].sum { ends[0] = next }
+    if has_stalled { break }
+  }
+
+  ends
 }
 
 fn best_first(ends: [Trial]) -> List<Trial> { ends.sorted_by(trial => trial.sum) }

@@ -19,6 +19,14 @@ expect_values() {
   [ "$found" = "$1" ] || { echo "expected '$1', but got '$found'"; exit 1; }
 }
 
+expect_refusal() {
+  code=0
+  timeout 5 "$PROGRAM" fit 760 in > out 2> err || code=$?
+  [ "$code" -eq 3 ]
+  [ ! -s out ]
+  grep -q 'not determined' err
+}
+
 log_two_wells 0 0
 expect_values 'readings 100000 T 1.700e3 S 1.800e-3 B none c none'
 
@@ -43,8 +51,9 @@ timeout 5 "$PROGRAM" fit 760 depths --depths > out
 
 # A logger that never felt the pump is refused as quickly.
 log_two_wells 1 0.002
-code=0
-timeout 5 "$PROGRAM" fit 760 in > out 2> err || code=$?
-[ "$code" -eq 3 ]
-[ ! -s out ]
-grep -q 'not determined' err
+expect_refusal
+
+# No curve comes near a log that ran on after the pump had stopped, and that makes for long descents.
+awk 'BEGIN { for (k = 1; k <= 100000; k++)
+  printf "30 %d %.3f\n", k, 0.1 * log((1 + k / 50) / (k > 40000 ? 1 + (k - 40000) / 50 : 1)) }' > in
+expect_values 'readings 100000 T 2.193e2 S 6.882e1 B 3.591e1 c 5.878e0'
