@@ -269,3 +269,18 @@ test "a long log whose spike is outweighed by the rest still gets a fit" {
   log = SpikedLog { wells: each(1, 3), length: 6, leaks: false, spike }
   expect fit(rate, log.readings()).count == 1200
 }
+
+// The steepest curve still spreads over ten of these readings, but can be cut off before the two.
+test "a log is refused if only the cut-off at 512 singles out its spike" {
+  set_time_limit(120s)
+  readings = List.filled_by(5000, at => {
+    time = F64(at + 1)
+    Reading {
+      distance: 30.0,
+      time,
+      drawdown: if at < 4998 { 0.1 * (1.0 + time / 50.0).ln() } else { 24.0 },
+    }
+  })
+
+  expect fit(1.0, readings) fails :uncertain
+}

@@ -1,13 +1,15 @@
 // Finds the least sums of squares with no starting guess. It scans every shape that the readings
-// can tell apart, in rows of one b, and descends from each dip in each row.
+// can tell apart, in rows of one b, and descends from each dip in each row. To those ends it adds
+// the best shapes that lean on the cut-off at 512.
 import parallel
 import ./bins
+import ./cut_off
 import ./descent
 import ./grid { axis_end }
 import ./samples { Sample, Samples, Trial }
 import ./type_curve { Place, Shape, ln_zero }
 
-// Where the descents ended for each kind of fit, with the least sum first.
+// Where the search ended for each kind of fit, with the least sum first.
 pub data Found { steady: Ends, theis: Ends, leaky: Ends }
 pub type Ends = List<Trial> where it.size > 0
 
@@ -16,17 +18,31 @@ pub type Ends = List<Trial> where it.size > 0
 pub fn search(all: [Sample], most_scanned: bins.Most = 256) -> Found {
   require all.size > 0
 
-  if all.size <= most_scanned { return scan(Samples(all)) }
-  refine(Samples(all), scan(Samples(bins.condense(all, most_scanned))))
+  (samples, cut_rows) = (Samples(all), cut_off.rows(all))
+  smooth = if all.size <= most_scanned {
+    scan(samples, cut_rows)
+  } else {
+    refine(samples, scan(Samples(bins.condense(all, most_scanned)), cut_rows))
+  }
+
+  Found {
+    steady: with_shapes(samples, smooth.steady, [cut_off.steady(all)]),
+    theis: with_shapes(samples, smooth.theis, [cut_off.in_row(all, ln_zero)]),
+    leaky: with_shapes(samples, smooth.leaky, cut_rows.map(ln_b => cut_off.in_row(all, ln_b))),
+  }
 }
 
-fn scan(samples: Samples) -> Found {
+fn with_shapes(samples: Samples, ends: [Trial], shapes: [Shape]) -> List<Trial> {
+  best_first(ends + shapes.map(shape => samples.evaluate(shape).trial))
+}
+
+fn scan(samples: Samples, cut_rows: [F64]) -> Found {
   places = samples.places
   steady = descend_from_dips(samples, b_ticks(places, farthest).map(ln_b => steady_shape(ln_b)))
   theis = descend_from_dips(samples, row(places, ln_zero))
 
   // A curve that's nearly steady has a narrow dip, which may lie between the usual rows.
-  rows = b_ticks(places, farthest_row) + [steady[0].shape.ln_b]
+  rows = b_ticks(places, farthest_row) + [steady[0].shape.ln_b] + cut_rows
   leaky = parallel.map(rows, ln_b => descend_from_dips(samples, row(places, ln_b))).flatten()
   Found { steady, theis, leaky: best_first(leaky) }
 }

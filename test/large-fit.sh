@@ -57,3 +57,8 @@ expect_refusal
 awk 'BEGIN { for (k = 1; k <= 100000; k++)
   printf "30 %d %.3f\n", k, 0.1 * log((1 + k / 50) / (k > 40000 ? 1 + (k - 40000) / 50 : 1)) }' > in
 expect_values 'readings 100000 T 2.193e2 S 6.882e1 B 3.591e1 c 5.878e0'
+
+# A curve through just its last two readings fits this one best, so it's refused.
+awk 'BEGIN { for (k = 1; k <= 100000; k++)
+  printf "30 %d %.3f\n", k, (k > 99998 ? 200 : 0.1 * log(1 + k / 50)) }' > in
+expect_refusal
