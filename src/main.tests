@@ -436,3 +436,40 @@ test "fit --depths refuses two wells' logs, of which one ends in a spike" with s
     expect is_not_determined(run_command("fit 1 --depths", input: sheet))
   })
 }
+
+const too_few_show = "too few readings show a drawdown"
+
+test "fit refuses readings of which only three show a drawdown" with scenarios {
+  input = "24.4 0.0005 0\n24.4 0.002 0\n24.4 0.008998 0.016\n24.4 0.038693 1.263\n17.6 0.0005 0\n"
+    + "17.6 0.0012057 0\n17.6 0.0030889 0.001\n"
+  sheet = "20 0 4.312\n20 0.00001 4.311\n20 0.00002 4.312\n20 0.001 4.533\n20 0.01 4.856\n"
+    + "20 0.1 5.069\n"
+  with_tool(() => {
+    expect run_command("fit 1820", input: input) == not_determined(too_few_show)
+    expect run_command("fit 500 --depths --curve", input: sheet) == not_determined(too_few_show)
+  })
+}
+
+test "fit refuses dozens of wells of which only two show a drawdown" with scenarios {
+  set_time_limit(120s)
+  var input = ""
+  for well in 0..each(40, 36) {
+    for k in 0..7 {
+      s = if k == 0 { [0.003, 0.001].get(well) else 0.0 } else { 0.0 }
+      input.add("{100.0 * F64(1.1).powi(well)} {0.006 / F64(2).powi(k)} {s}\n")
+    }
+  }
+
+  with_tool(() => {
+    expect run_command("fit 3000", input: input) == not_determined(too_few_show)
+  })
+}
+
+test "fit takes four readings that show a drawdown, though one is a repeat" with scenarios {
+  input = "20 0 0.002\n20 0.00001 -0.001\n20 0.001,0.221\n20 0.01 0.544\n20 1, 0.769\n20,1,0.773\n"
+  expected = "readings 6\nT 2.508e2 3.285e0\nS 4.044e-4 8.897e-6\nB 2.006e2 6.604e0\nc 1.604e2\n"
+    + "rms 1.472e-3\n"
+  with_tool(() => {
+    expect run_command("fit 500", input: input) == CommandResult { stdout: expected }
+  })
+}
