@@ -36,7 +36,14 @@ pub fn fit(rate: F64, readings: [Reading]) -> Fit {
   require rate > 0.0
   claim if succeeds { result.count == readings.size and is_determined(result) }
 
+  // Three drawdowns can be met exactly by an absurd aquifer, whatever else was read.
+  claim if succeeds { drawdowns_shown(readings) >= 4 }
+
   fit_sorted(rate, in_own_order(readings))
+}
+
+spec fn drawdowns_shown(readings: [Reading]) -> Int {
+  readings.count(it => it.time > 0.0 and it.drawdown > 0.0)
 }
 
 spec fn is_determined(found: Fit) -> Bool {
