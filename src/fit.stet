@@ -23,6 +23,7 @@ pub data Estimate { ln_value: F64, relative_error: F64 }
 pub table NotDetermined | why: LogLine {
   too_few               | "there are fewer than 4 readings"
   no_drawdown           | "no reading after pumping began shows a drawdown"
+  too_few_drawdowns     | "too few readings show a drawdown"
   steady                | "steady drawdown fits as well, and says nothing of S"
   no_best               | "there's no single best fit"
   uncertain             | "a standard error is undefined, or exceeds its value"
@@ -38,6 +39,8 @@ pub fn fit(rate: F64, readings: [Reading]) -> Fit {
 
   // Three drawdowns can be met exactly by an absurd aquifer, whatever else was read.
   claim if succeeds { drawdowns_shown(readings) >= 4 }
+  claim (fails NotDetermined.too_few_drawdowns)
+    == (readings.size >= 4 and 1 <= drawdowns_shown(readings) <= 3)
 
   fit_sorted(rate, in_own_order(readings))
 }
@@ -78,9 +81,9 @@ fn fit_sorted(rate: F64, readings: [Reading]) -> Fit {
   claim if succeeds { result.count == readings.size and is_determined(result) }
 
   if readings.size < 4 { fail NotDetermined.too_few }
-  if not readings.any(reading => reading.time > 0.0 and reading.drawdown > 0.0) {
-    fail NotDetermined.no_drawdown
-  }
+  shown = readings.count(reading => reading.time > 0.0 and reading.drawdown > 0.0)
+  if shown == 0 { fail NotDetermined.no_drawdown }
+  if shown < 4 { fail NotDetermined.too_few_drawdowns }
 
   test = Scaled(readings)
   found = search.search(test.pumped)

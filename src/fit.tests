@@ -45,6 +45,17 @@ test "readings that can't determine an aquifer are refused, with the reason" {
   ) fails :uncertain
 }
 
+test "a drawdown only shows if it's above 0, after pumping began" {
+  three = sand.readings(rate, [30.0], [0.002, 0.02, 0.2])
+  (time, drawdown) = each((0.0, 0.001), (1e-7, 0.0), (1e-7, -0.0), (1e-7, -0.001))
+  other = Reading { distance: 30.0, time, drawdown }
+  expect fit(rate, three[..each(1..=3)] + [other, other, other]) fails :too_few_drawdowns
+  expect fit(
+    rate,
+    three + [other, Reading { ..three[0], drawdown: three[0].drawdown + 1e-4 }],
+  ).count == 5
+}
+
 test "a simpler fit is as good up to four leaky variances, and no further" {
   // The leaky variance is (3 + 1) / (7 - 3).
   test = Scaled { count: 7, unit: 1.0, pumped: [], unpumped_sum: 1.0 }
