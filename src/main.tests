@@ -473,3 +473,12 @@ test "fit takes four readings that show a drawdown, though one is a repeat" with
     expect run_command("fit 500", input: input) == CommandResult { stdout: expected }
   })
 }
+
+test "fit names a line whose decimal comma hides a missing field" with scenarios {
+  sheet = "r,t,depth\n20,0,4.312\n20 0.1,5.069 # one comma, and three numbers\n20 5, 81\n20,5,81\n"
+    + "20 5,081 # t is missing, by a slip\n20,1 5.081\n"
+  with_tool(() => {
+    expect run_command(each("fit 500 --depths", "fit 500"), input: sheet)
+      == refusal("line 6: this may be two numbers, one with a decimal comma, and not r, t and s")
+  })
+}
