@@ -75,3 +75,24 @@ test "readings that are written come back, each once and in order" (written: Lis
 
   expect parse(text) == written
 }
+
+// A number as it's written with a decimal point or comma.
+data Decimal { is_negative: Bool, whole: u8, fraction: u8, exponent: i8? }
+
+fn Decimal.spelled(self, mark: Str) -> Text {
+  power = @exponent.map(exponent => "E{exponent}") else ""
+  "{if @is_negative { "-" } else { "" }}{@whole}{mark}{@fraction.zero_pad(3)}{power}"
+}
+
+test "no number with a decimal comma is taken for two" (
+  number: Decimal,
+  others: List<Decimal>,
+  at: u8,
+) {
+  // The others are written with a point, with a comma, or as whole numbers.
+  mark = each(".", ",", "")
+  var fields = others.first_items(3).map(other => other.spelled(mark))
+  fields.insert(Int(at) % (fields.size + 1), number.spelled(","))
+  line = fields.join(each(" ", "\t", "  ")) + each("", " # 1,2")
+  expect parse("1 2 3\n{line}\n") fails BadLine { number: 2, .. }
+}
