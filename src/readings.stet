@@ -13,6 +13,7 @@ pub data BadLine { number: Int, reason: Reason }
 
 pub table Reason    | message: LogLine {
   not_three_numbers | "expected three finite numbers, r, t and s"
+  decimal_comma     | "this may be two numbers, one with a decimal comma, and not r, t and s"
   lone_cr           | "expected LF or CR LF to end the line, and not CR alone"
   distance          | "r must be above 0"
   time              | "t must be at least 0"
@@ -47,6 +48,8 @@ pub fn parse_rows(input: [u8]) -> List<Row> {
 }
 
 fn parse_row(content: [u8], number: Int) -> Row {
+  if may_have_decimal_comma(content) { fail BadLine { number, reason: :decimal_comma } }
+
   (first, after_first) = cut_field(content)
   (second, third) = cut_field(after_first)
   (some(distance), some(time), some(level)) = (
@@ -58,6 +61,13 @@ fn parse_row(content: [u8], number: Int) -> Row {
   if not (distance > 0.0) { fail BadLine { number, reason: :distance } }
   if not (time >= 0.0) { fail BadLine { number, reason: :time } }
   Row { number, distance, time, level }
+}
+
+// Is it two numbers, if its only comma is taken as a point?
+fn may_have_decimal_comma(content: [u8]) -> Bool {
+  if content.count(byte => byte == ',') != 1 { return false }
+  pointed = content.replace(",", ".")
+  pointed.words().count() == 2 and pointed.words().all(word => word.to_float() is not none)
 }
 
 const field_bytes = ascii_set_where(byte => not byte.is_space() and byte != ',')

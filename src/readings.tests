@@ -13,6 +13,17 @@ test "a line that isn't three finite numbers is refused" {
   expect parse("1 2 3\n\n{line}\nx\n") fails BadLine { number: 3, reason: :not_three_numbers }
 }
 
+test "a line that would be two numbers if its one comma were a point is refused for that" {
+  line = each("20 5,081", "20,1 0.769", "20 1,5E-03", "0,5\t1 # 1,2", "20 ,5", "20, 5")
+  expect parse("1 2 3\n{line}\n") fails BadLine { number: 2, reason: :decimal_comma }
+}
+
+test "any other comma parts two numbers" {
+  line =
+    each("20 5, 81", "20 5 ,81", "20,5,81", "20 5.0,81", "2e1,5 81", "20 5,+81", "20 5 81 # 1,2")
+  expect parse(line) == [Reading { distance: 20.0, time: 5.0, drawdown: 81.0 }]
+}
+
 test "r has to be above 0, and t at least 0" {
   expect parse("{each("0", "-1", "1e-999")} 1 1") fails BadLine { number: 1, reason: :distance }
   expect parse("1 -1e-9 1") fails BadLine { number: 1, reason: :time }
@@ -70,7 +81,7 @@ test "a line may go on after t just as a sweep's may after u" (gap: List<Piece>,
 test "readings that are written come back, each once and in order" (written: List<Reading>) {
   var text = each("", "r t s\n")
   for at, Reading { distance, time, drawdown } in written {
-    text.add("{distance},{time}\t{drawdown}{["\n", "\r\n\r\n", " # 1 2 3\n"][at % 3]}")
+    text.add("{distance}, {time}\t{drawdown}{["\n", "\r\n\r\n", " # 1 2 3\n"][at % 3]}")
   }
 
   expect parse(text) == written
