@@ -73,6 +73,10 @@ drawdown, and s minus that.
 A logger's drift, a tide or a nearby boundary makes the real errors larger, and often far larger. So
 look for a pattern in the last column of `--curve`.
 
+**Rounding isn't independent scatter either, and T can be far off when the drawdown spans only a few
+steps of the gauge.** More readings only shrink the standard errors. An aquifer with T = 250, logged
+100,000 times to the millimeter while its drawdown rose to 5 mm, gave T = 104.3 ± 2.1.
+
 The fit has the least sum of squared differences from Q/(4πT) × W(u, r/B), where u = r²S/(4Tt). That
 drawdown counts as 0 if t is 0, or if u or r/B is 512 or more. A fit's variance is its sum over (the
 number of readings minus the number of values fitted), but at least the square of a millionth of the

@@ -62,3 +62,11 @@ expect_values 'readings 100000 T 2.193e2 S 6.882e1 B 3.591e1 c 5.878e0'
 awk 'BEGIN { for (k = 1; k <= 100000; k++)
   printf "30 %d %.3f\n", k, (k > 99998 ? 200 : 0.1 * log(1 + k / 50)) }' > in
 expect_refusal
+
+# README.md's warning of rounding: T is 250, but the drawdown only reaches five steps of the gauge.
+awk 'BEGIN { for (k = 1; k <= 100000; k++) printf "1500 %.17g\n", k / 86400 }' > places
+awk '{ u = $1 * $1 * 0.0004 / (4 * 250 * $2); printf "%.17g 3.75\n", u < 500 ? u : 500 }' places |
+  "$PROGRAM" sweep | paste -d ' ' places - |
+  awk '{ printf "%s %s %.3f\n", $1, $2, 500 / (16 * atan2(1, 1) * 250) * $5 }' > in
+timeout 5 "$PROGRAM" fit 500 in > out
+grep -qx 'T 1.043e2 2.125e0' out
