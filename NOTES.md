@@ -1,10 +1,7 @@
 # Notes
 
 ## Open questions about the spec
-- **With `--depths`, what if a well has several readings at t = 0?** The ticket speaks of just one.
-  Here they're accepted if they're equal, and each counts in n. If they differ, the sheet is refused.
-  Taking the first or the last would break rule 8. Their mean would not, but it would hide two wells
-  that are at the same distance and have different marks.
+None.
 
 ## Rules that must always hold
 1. No value is silently wrong: W is within a relative error of 1e-12 everywhere in the supported
@@ -16,13 +13,16 @@
    exactly once, in its original order.
 5. An observation has the same value in any sweep as it has by itself.
 6. When r/B is zero, W is the Theis well function.
-7. A printed fit is the best of its kind, in any consistent units. Readings made from a known aquifer
-   give it back, as closely as they can tell, or are refused.
+7. A printed fit is the best of its kind, in any consistent units, however long the log and whatever
+   spikes it has. Readings made from a known aquifer give it back, as closely as they can tell, or are
+   refused.
 8. The order of the readings never changes a fit's six lines.
 9. Every reading counts exactly once, and `--curve` lists it in its original place, using the W that
    `at` gives.
 10. With `--depths`, the fit is that of the drawdowns, so the height of a well's mark doesn't matter:
     adding one amount to all of its depths leaves the fit as it was, rounding aside.
+11. No fit is printed unless at least four readings show a drawdown.
+12. A fit of 100,000 readings takes five seconds at most.
 
 ## Other rules
 - A batch is as long as it can be: it only ends where the branch changes. A sweep is never sorted,
@@ -38,13 +38,17 @@
   differs, and the exit code is 2. The message calls a shortened file "busy". Lines that are added
   after it's opened are left out.
 - A number that's too small for a double is read as 0.
-- A reading at t = 0 counts in n and in the sum, like any other.
+- A reading at t = 0 counts in n and in the sum, like any other. With `--depths`, a well's equal
+  readings at t = 0 each count.
+- Of the reasons to refuse a pumping test, bad input comes first, then fewer than 4 readings, then no
+  drawdown at all, and then too few drawdowns.
 - With `--depths`, a bad line is named first, and then the first line of a well that has no resting
   depth. Failing those, it's the first line that's at t = 0 and differs from its well's earlier one, or
   whose drawdown is too large for a double. All of these exit with 2, however few the readings.
 - Depths are subtracted as doubles. So a drawdown that's halfway between two figures of four digits
   in decimal may be spelled as either.
-- Each gap in a line of readings may be a comma or spaces, so `30 0,5` is r = 30, t = 0 and s = 5.
+- A line that may have a decimal comma is refused for that, even if it's bad in its numbers too, as
+  `0,5 1` and `20, 5` are.
 - Two aquifers tie, and are refused, if their sums are within a millionth of the variance and they
   differ by more than the standard errors.
 - Where a sum only tends to its least value, as a leaky one does when B grows without end, that limit

@@ -42,7 +42,9 @@ which gives 101 if its output is lost otherwise.
 factor B, with no starting guess. Q is the constant pumping rate, and any consistent units will do.
 Each line is a reading: the distance r (above 0), the time t since pumping began (at least 0) and the
 drawdown s. Wells may be mixed. The lines are written as a sweep's are, and one may mix commas and
-spaces. The first is skipped as a header if it holds no digit.
+spaces. The first is skipped as a header if it holds no digit. A line is bad if it may have a decimal
+comma: comment aside, it has just one comma, and would be two numbers if that were a point. So
+`20 5,081` and `20,1 0.769` are bad, while `20 5, 81`, `20,5,81` and `20 0.1,5.069` are good.
 
     cat > tmp/test.csv <<END
     r (m),t (d),s (m)
@@ -86,7 +88,14 @@ largest |s|. A simpler fit is as good if its sum is at most four leaky variances
 - The aquifer is also not determined if there are fewer than 4 readings, if there's no single best
   fit, or if a standard error is undefined or exceeds its value.
 
-If it's not determined, nothing is printed, and standard error says why.
+A reading shows a drawdown if its t and its drawdown are both above 0, and repeats each count. Unless
+at least four do, the aquifer is not determined. If there are 4 readings or more, and one, two or three
+do, the reason is "too few readings show a drawdown". **A few faint readings can pass this rule and
+still give a T that's wrong many times over.**
+
+If it's not determined, nothing is printed, and standard error says why. One cause is a spike at the
+end of a log, as when the logger is lifted out: a curve through the spike alone may fit best, and its
+standard errors are undefined. A lesser spike counts like any other reading, and pulls the fit.
 
 Two aquifers that tie are refused, but **one that fits only nearly as well isn't mentioned.** When few
 readings rise above the scatter, such an aquifer can lie many standard errors from the printed one.
@@ -179,6 +188,8 @@ The lines that hand a stage's result to the next, and the text that's printed, a
   its own well's resting depth, wherever that's given. If a well has none, the first line of such a
   well is named. The only other sheets that this step refuses have two resting depths that differ
   for one well, or a drawdown that's too large for a double.
+- There's no fit unless at least four readings show a drawdown. The reason "too few readings show a
+  drawdown" is chosen exactly when there are 4 readings or more, and one, two or three of them do.
 - Given the drawdowns, the order of the readings changes no bit of a fit, nor whether there is one.
 - A fit's n is the number of readings, and each reading after t = 0 is handed to the search exactly
   once. That each then counts once in the sum and the rms is only tested.
@@ -203,12 +214,14 @@ The lines that hand a stage's result to the next, and the text that's printed, a
 - Finding and measuring the seams, printing the reports, and the exit codes. For code 1, the program
   is run with a branch that's spoiled on one seam.
 - That a fit is the best of its kind. The search scans a grid of S/T and B, and descends from every
-  dip in it. With over 256 readings it scans their means in bins, and finishes on all of them. Exact
-  readings from generated aquifers have to give them back or be refused, and no aquifer on a plain
-  grid may fit scattered ones better.
-- The rest of a fit: reading and numbering its lines, the choice of its kind, its standard errors, its
-  being the same in other units, the lines of `--curve` and their order, and the time for 100,000
-  readings.
+  dip in it. With over 256 readings it scans their means in bins, which are narrowest where a steep
+  curve could single out a spike, and finishes on all of them. It also tries the curves that are cut
+  off at 512 between two readings. Exact readings from generated aquifers have to give them back or be
+  refused, and no aquifer on a plain grid may fit scattered ones better. Nor may one whose drawdown
+  arrives at the last moment fit a generated log with a spike better.
+- The rest of a fit: reading and numbering its lines, refusing decimal commas, the choice of its kind,
+  its standard errors, its being the same in other units, the lines of `--curve` and their order, and
+  the time for 100,000 readings.
 - That good readings get a fit at all. No proof rules out a needless "not determined".
 - That the height of a well's mark leaves a fit from depths as it was, rounding aside.
 
