@@ -1,7 +1,9 @@
 # Notes
 
 ## Open questions about the spec
-None.
+- **Does rule 12 cover readings that no pumping test could give?** The scan grows with the range of r
+  and t. If they're spread over 600 powers of ten, even 300 readings take a minute. Here that's left
+  so, since a coarser scan would put rule 7 at risk.
 
 ## Rules that must always hold
 1. No value is silently wrong: W is within a relative error of 1e-12 everywhere in the supported
