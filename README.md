@@ -230,5 +230,5 @@ second reading of a file is compared with the first, by a CRC-64 of each piece. 
 before it's printed, and is refused unless it has at least 4 readings, no standard error above its
 value, and a sum that's level where the search ended.
 
-A change to a branch's arithmetic has to be made in its scalar version too, in src/scalar/, which
+A change to a branch's arithmetic has to be made in its scalar version too, in src/well_function/scalar/, which
 the proof of the values compares it with.

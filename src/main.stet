@@ -1,19 +1,19 @@
 // The command line of `leaky`.
 import cli
 import io
-import ./benchmark
-import ./branch_map
-import ./depths
-import ./drawdown
-import ./fit
-import ./fit_report
-import ./grid { Branch, Point }
-import ./pipeline
-import ./readings { Reading }
-import ./seam_report
-import ./seams
-import ./sweep
-import ./well
+import ./fit/depths
+import ./fit/fit
+import ./fit/fit_report
+import ./fit/readings { Reading }
+import ./report/benchmark
+import ./report/branch_map
+import ./report/drawdown
+import ./report/seam_report
+import ./report/seams
+import ./sweep/pipeline
+import ./well_function/grid { Branch, Point }
+import ./well_function/sweep
+import ./well_function/well
 
 // Evaluates the Hantush leaky well function W(u, r/B).
 data Options { command: Command? }

@@ -1,6 +1,6 @@
 // Stands a few samples in for many, so that a scan of a logger's readings takes no longer than one
 // of a notebook's.
-import ./grid { axis_end }
+import ../well_function/grid { axis_end }
 import ./samples { Sample }
 import ./type_curve { Place }
 

@@ -1,4 +1,4 @@
-import ./well
+import ../well_function/well
 
 test "the map has four seams" {
   expect find() == [

@@ -1,12 +1,12 @@
 // Takes a sweep from its input to standard output, a piece at a time on each core.
 import cores
 import io
-import ./grid { Point }
+import ../well_function/grid { Point }
+import ../well_function/sweep
 import ./listing
 import ./observations { BadLine }
 import ./packed { Packed }
 import ./pieces { Sliced, Stream }
-import ./sweep
 
 pub fn print_values(path: Path?) {
   // The whole sweep is checked before anything is printed, so a bad line can't leave half a curve.

@@ -1,4 +1,4 @@
-import ./reference
+import ../well_function/reference
 
 const origin = Place { ln_r: 0.0, ln_t: 0.0 }
 

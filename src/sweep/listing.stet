@@ -1,5 +1,5 @@
 // The text of a sweep's results: a line "u r/B W" for each observation.
-import ./grid { Point }
+import ../well_function/grid { Point }
 import ./numerals { Count, Length, Numerals, Slot, Spelled, capacity, room }
 
 const longest_line = 3 * (numerals.longest + 1)

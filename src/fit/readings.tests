@@ -1,4 +1,4 @@
-import ./observations
+import ../sweep/observations
 
 const sample = Reading { distance: 30.0, time: 0.5, drawdown: -0.25 }
 

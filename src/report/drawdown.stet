@@ -1,5 +1,5 @@
 // Realistic sweeps of drawdown observations, as pressure loggers record them in pumping tests.
-import ./grid { Point }
+import ../well_function/grid { Point }
 
 // Lengths are in meters, and times in days.
 data Aquifer {

@@ -1,5 +1,5 @@
 // Reads a pumping test from text: a line for each reading, with r, t and s.
-import ./pieces
+import ../sweep/pieces
 
 // The drawdown at some distance from the pumped well, some time after pumping began.
 pub data Reading { distance: F64, time: F64, drawdown: F64 }

@@ -1,9 +1,9 @@
 // Times each branch, and the combined evaluator, on sweeps of drawdown observations.
 import unicode
 import extra/timing
-import ./grid { Branch, Point }
-import ./sweep
-import ./well
+import ../well_function/grid { Branch, Point }
+import ../well_function/sweep
+import ../well_function/well
 
 // The median time for one observation, in nanoseconds, alone and as part of a sweep.
 pub data Timing { name: Text, observations: Size, single_ns: F64, batched_ns: F64 }

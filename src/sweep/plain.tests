@@ -1,5 +1,5 @@
 // The plain versions of what has been tuned. The tests require the same answers of both.
-import ./grid { Point }
+import ../well_function/grid { Point }
 import ./observations { BadLine, Parsed }
 
 pub fn parse(text: [u8]) -> Parsed {

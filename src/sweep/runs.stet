@@ -2,11 +2,11 @@
 //
 // It stops at any line that it isn't sure of, good or bad, and leaves that to the plain parser.
 import masks
+import ../well_function/elementary { tabulate }
+import ../well_function/grid { Point }
+import ../well_function/wide { Wide }
 import ./decimals
-import ./elementary { tabulate }
-import ./grid { Point }
 import ./powers
-import ./wide { Wide }
 
 part proofs/runs
 

@@ -1,6 +1,6 @@
 // Draws the grid, with a mark for each cell's branch.
 import printf
-import ./grid { Branch, Cell, first_cell, last_cell }
+import ../well_function/grid { Branch, Cell, first_cell, last_cell }
 
 const label_width = 9
 const cell_width = 2

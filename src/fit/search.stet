@@ -2,10 +2,10 @@
 // can tell apart, in rows of one b, and descends from each dip in each row. To those ends it adds
 // the best shapes that lean on the cut-off at 512.
 import parallel
+import ../well_function/grid { axis_end }
 import ./bins
 import ./cut_off
 import ./descent
-import ./grid { axis_end }
 import ./samples { Sample, Samples, Trial }
 import ./type_curve { Place, Shape, ln_zero }
 

@@ -1,6 +1,6 @@
-import ./drawdown
+import ../report/drawdown
+import ../well_function/sweep
 import ./plain
-import ./sweep
 
 fn is_plain(points: [Point], values: [F64]) -> Bool {
   text(points, values)[..] == plain.listing(points, values).bytes

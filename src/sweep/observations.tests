@@ -1,5 +1,5 @@
 import random
-import ./drawdown
+import ../report/drawdown
 import ./plain
 
 test "spaces, tabs or a comma part the numbers" {

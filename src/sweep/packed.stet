@@ -1,5 +1,5 @@
 // Points that are being kept for later, with an r/B stored once for all that share it in a row.
-import ./grid { Point }
+import ../well_function/grid { Point }
 
 pub type Packed { us: List<F64>, runs: List<Run>, pub readonly original: ProofOnly<List<Point>> }
   claim @us.size == @original.size

@@ -2,7 +2,7 @@
 //
 // Where samples are too close together for the steepest curve to tell apart, the cut-off still can.
 // The sum jumps as it passes each of them, so no descent finds the best place for it.
-import ./grid { axis_end }
+import ../well_function/grid { axis_end }
 import ./samples { Sample }
 import ./type_curve { Shape, ln_zero }
 

@@ -1,8 +1,8 @@
 // Drawdown straight from the ticket's formula. It shares only W with the code that fits it.
 import math { pi }
-import ./grid { Point }
+import ../well_function/grid { Point }
+import ../well_function/well
 import ./readings { Reading }
-import ./well
 
 // A confined aquifer has an infinite B.
 pub data Aquifer { t: F64, s: F64, b: F64 }

@@ -1,9 +1,9 @@
 // Lays out what was measured along the seams.
 import printf
 import unicode
-import ./grid
+import ../well_function/grid
+import ../well_function/well { tolerance }
 import ./seams { Finding, Seam }
-import ./well { tolerance }
 
 pub fn is_within_tolerance(findings: [Finding]) -> Bool {
   claim result == every finding in findings { finding.error <= 1e-12 }

@@ -1,7 +1,7 @@
 // Finds the seams of the branch map, and measures both branches on both sides of each.
-import ./grid { Branch, Cell, Point, first_cell, last_cell }
-import ./reference
-import ./wide { Wide }
+import ../well_function/grid { Branch, Cell, Point, first_cell, last_cell }
+import ../well_function/reference
+import ../well_function/wide { Wide }
 
 pub table Axis | label: Str | other_label: Str {
   u            | "u"        | "r/B"

@@ -1,4 +1,4 @@
-import ./grid { Branch }
+import ../well_function/grid { Branch }
 
 test "a sweep runs from 10 seconds to 3 days, at one r/B" {
   sweep = sweeps()[0]

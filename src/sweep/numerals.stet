@@ -5,9 +5,9 @@
 // of 10. If there is one it's the shortest, and otherwise the nearest integer is. The scaling isn't
 // exact, so a close call is left to the library, and so is a number that's very small or large.
 import masks
-import ./elementary { tabulate }
+import ../well_function/elementary { tabulate }
+import ../well_function/wide { Wide }
 import ./powers
-import ./wide { Wide }
 
 pub const capacity = 64
 pub type Count = Int where 0 <= it <= capacity

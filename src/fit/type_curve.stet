@@ -2,10 +2,10 @@
 //
 // All is in logarithms, so that no choice of units can overflow, and so that the Theis curve and
 // steady drawdown are just the two ends of the leaky one.
-import ./elementary { exp }
-import ./grid { Point, axis_end }
-import ./sweep
-import ./well
+import ../well_function/elementary { exp }
+import ../well_function/grid { Point, axis_end }
+import ../well_function/sweep
+import ../well_function/well
 
 // Where and when a reading was taken, after pumping began.
 pub data Place { ln_r: F64, ln_t: F64 }

@@ -1,6 +1,6 @@
 // Powers of ten in double-double, which carry numbers between binary and decimal.
-import ./elementary { tabulate }
-import ./wide { Wide }
+import ../well_function/elementary { tabulate }
+import ../well_function/wide { Wide }
 
 // Below this, a power's low half would lose digits to underflow.
 pub const least = -288
