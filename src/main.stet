@@ -7,12 +7,12 @@ import ./fit/fit_report
 import ./fit/readings { Reading }
 import ./report/benchmark
 import ./report/branch_map
-import ./report/drawdown
 import ./report/seam_report
 import ./report/seams
+import ./report/timed_sweeps
 import ./sweep/pipeline
+import ./well_function/batching
 import ./well_function/grid { Branch, Point }
-import ./well_function/sweep
 import ./well_function/well
 
 // Evaluates the Hantush leaky well function W(u, r/B).
@@ -41,7 +41,9 @@ Options is cli.Cli { command as "COMMAND" }
 // Observations are numbered from 1 here, and a batch's last one is included.
 fn print_batches(points: [Point]) {
   io.with_stdout(add => {
-    for batch in sweep.split(points) { add("{batch.start + 1} {batch.end} {batch.branch.name}\n") }
+    for batch in batching.split(points) {
+      add("{batch.start + 1} {batch.end} {batch.branch.name}\n")
+    }
   })
 }
 
@@ -72,7 +74,7 @@ fn print_seams(evaluate: fn(Branch, Point) -> F64) -> u8 {
 }
 
 fn print_times() {
-  sweeps = drawdown.sweeps()
+  sweeps = timed_sweeps.sweeps()
   io.write_stdout(benchmark.text(sweeps.size, benchmark.measure(sweeps)))
 }
 

@@ -87,7 +87,9 @@ test "lines that end in CR alone are refused, and aren't lost in a comment" with
 // About 400 KB, which is several pieces, and is enough for a file to be read twice.
 fn long_sweep() -> Text {
   var text = "# u r/B\n"
-  for point in drawdown.sweeps().flatten().repeat(2) { text.add("{point.u} {point.r_over_b}\n") }
+  for point in timed_sweeps.sweeps().flatten().repeat(2) {
+    text.add("{point.u} {point.r_over_b}\n")
+  }
 
   text
 }

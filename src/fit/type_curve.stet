@@ -2,9 +2,9 @@
 //
 // All is in logarithms, so that no choice of units can overflow, and so that the Theis curve and
 // steady drawdown are just the two ends of the leaky one.
+import ../well_function/batching
 import ../well_function/elementary { exp }
 import ../well_function/grid { Point, axis_end }
-import ../well_function/sweep
 import ../well_function/well
 
 // Where and when a reading was taken, after pumping began.
@@ -71,7 +71,7 @@ pub fn Shape.curve(self, places: [Place]) -> Curve {
   claim every at, place in places { identical(result.values[at], @value(place)) }
 
   located = @locate_all(places)
-  var values = sweep.values(located.map(lifted => lifted.point()))
+  var values = batching.values(located.map(lifted => lifted.point()))
   for at, lifted in located {
     values[at] = if lifted.counts() { values[at] + lifted.lift } else { 0.0 }
   }
@@ -106,7 +106,7 @@ pub simd fn Curve.slopes_by_a(self) -> List<F64> {
 pub fn Curve.slopes_by_b(self, by_a: [F64]) -> List<F64> {
   require by_a.size == @values.size
 
-  nudged = sweep.values(@located.map(lifted => nudge(lifted.point())))
+  nudged = batching.values(@located.map(lifted => nudge(lifted.point())))
   List.filled_by(by_a.size, at => {
     lifted = @located[at]
     if not lifted.counts() { return 0.0 }

@@ -1,8 +1,8 @@
 // Times each branch, and the combined evaluator, on sweeps of drawdown observations.
 import unicode
 import extra/timing
+import ../well_function/batching
 import ../well_function/grid { Branch, Point }
-import ../well_function/sweep
 import ../well_function/well
 
 // The median time for one observation, in nanoseconds, alone and as part of a sweep.
@@ -23,7 +23,7 @@ fn Share.of(branch: Branch, points: [Point]) -> Share {
 
 fn Share.values(self) -> List<F64> {
   var out = List.filled(@points.size, 0.0)
-  sweep.fill(@branch, @points, edit out)
+  batching.fill(@branch, @points, edit out)
   out
 }
 
@@ -47,7 +47,7 @@ pub fn measure(sweeps: [List<Point>]) -> List<Timing> {
     }
 
     bench.time(single_case(combined), point_inputs, point => well.value(point))
-    bench.time(batched_case(combined), sweep_inputs, whole => sweep.values(whole))
+    bench.time(batched_case(combined), sweep_inputs, whole => batching.values(whole))
   })
 
   shares.map(share => summarize(report, share.branch.name, share.points.size))

@@ -1,8 +1,8 @@
 // The text of a sweep's results: a line "u r/B W" for each observation.
 import ../well_function/grid { Point }
-import ./numerals { Count, Length, Numerals, Slot, Spelled, capacity, room }
+import ./fast_spelling { Count, Length, Numerals, Slot, Spelled, capacity, room }
 
-const longest_line = 3 * (numerals.longest + 1)
+const longest_line = 3 * (fast_spelling.longest + 1)
 
 pub fn text(points: [Point], values: [F64]) -> List<u8> {
   require values.size == points.size

@@ -1,5 +1,5 @@
-import ../report/drawdown
-import ../well_function/sweep
+import ../report/timed_sweeps
+import ../well_function/batching
 import ./plain
 
 fn is_plain(points: [Point], values: [F64]) -> Bool {
@@ -11,8 +11,8 @@ test "any results are listed as the plain version lists them" (rows: List<(Point
 }
 
 test "pumping tests are listed alike, as r/B changes from well to well" {
-  points = drawdown.sweeps().flatten()
-  expect is_plain(points, sweep.values(points))
+  points = timed_sweeps.sweeps().flatten()
+  expect is_plain(points, batching.values(points))
 }
 
 test "the longest lines fit, in a block of any size" {

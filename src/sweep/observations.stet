@@ -1,6 +1,6 @@
 // Reads a sweep from text: a line for each observation, with u and then r/B.
 import ../well_function/grid { Point }
-import ./decimals
+import ./decimal_syntax
 import ./lines
 import ./runs
 

@@ -1,5 +1,5 @@
 import random
-import ../report/drawdown
+import ../report/timed_sweeps
 import ./plain
 
 test "spaces, tabs or a comma part the numbers" {
@@ -43,7 +43,7 @@ test "any byte between or around two numbers is treated alike" {
 
 test "pumping tests are parsed alike" {
   var text = ""
-  for point in drawdown.sweeps().flatten() { text.add("{point.u} {point.r_over_b}\n") }
+  for point in timed_sweeps.sweeps().flatten() { text.add("{point.u} {point.r_over_b}\n") }
   expect is_plain(text)
 }
 

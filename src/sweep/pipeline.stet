@@ -1,8 +1,8 @@
 // Takes a sweep from its input to standard output, a piece at a time on each core.
 import cores
 import io
+import ../well_function/batching
 import ../well_function/grid { Point }
-import ../well_function/sweep
 import ./listing
 import ./observations { BadLine }
 import ./packed { Packed }
@@ -163,7 +163,7 @@ fn collect(take reader: io.Reader) -> (List<Point>, Stream) {
   read_rest(stream, progress, points => copy points)
 }
 
-fn results(points: [Point]) -> List<u8> { listing.text(points, sweep.values(points)) }
+fn results(points: [Point]) -> List<u8> { listing.text(points, batching.values(points)) }
 
 // What came of a piece. It can't know how many lines precede it, so it numbers its own from 1.
 type Outcome<T> = good(line_count: Size, kept: List<T>) | bad(BadLine)

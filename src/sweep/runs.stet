@@ -5,7 +5,7 @@ import masks
 import ../well_function/elementary { tabulate }
 import ../well_function/grid { Point }
 import ../well_function/wide { Wide }
-import ./decimals
+import ./decimal_syntax
 import ./powers
 
 part proofs/runs
@@ -35,7 +35,7 @@ pub spec fn Ending.follows_decimal(self, line: [u8]) -> Bool {
   opaque
 
   size = numeral_size(line)
-  size > 0 and decimals.is_decimal(line[..size]) and line[size..] == @bytes()
+  size > 0 and decimal_syntax.is_decimal(line[..size]) and line[size..] == @bytes()
 }
 
 // The same, of the line from `start` to `end`.
@@ -45,7 +45,7 @@ pub spec fn Ending.ends_line(self, text: [u8], start: Int, end: Int) -> Bool {
 
 // Is the line's decimal also in the domain?
 pub spec fn Ending.follows_safe(self, line: [u8]) -> Bool {
-  @follows_decimal(line) and decimals.is_safe(line[..numeral_size(line)])
+  @follows_decimal(line) and decimal_syntax.is_safe(line[..numeral_size(line)])
 }
 
 // Returns the ending that two lines share. The first has to hold an observation. Then so does any
@@ -177,11 +177,11 @@ type DigitCount = Int where 0 <= it <= most_digits
 
 // Is the numeral a decimal of this shape?
 spec fn Shape.describes(self, numeral: [u8]) -> Bool {
-  end = decimals.mantissa_end(numeral)
+  end = decimal_syntax.mantissa_end(numeral)
   @count > 0
-    and @whole == decimals.whole_size(numeral)
+    and @whole == decimal_syntax.whole_size(numeral)
     and @count == (if end > @whole { end - 1 } else { end })
-    and decimals.exponent_from(numeral, end) == @exponent + most_digits - @whole
+    and decimal_syntax.exponent_from(numeral, end) == @exponent + most_digits - @whole
 }
 
 // Returns none unless the numeral is digits, with or without a point and an exponent.
@@ -203,7 +203,7 @@ inline fn Numeral.shape(self, window: [u8]) -> Shape? {
   prove whole <= end <= @size
   prove every k in 0..whole { '0' <= numeral[k] <= '9' }
   prove every k in whole + 1..end { '0' <= numeral[k] <= '9' }
-  prove end == decimals.mantissa_end(numeral)
+  prove end == decimal_syntax.mantissa_end(numeral)
   if end == @size { return Shape { whole, count, exponent: whole - most_digits } }
   if window[end] | 0x20 != 'e' { return none }
 
@@ -238,7 +238,10 @@ pub simd fn count_good(text: [u8], bounds: [Size], ending: Ending) -> Size {
 
     shape = numeral.shape(window) else return number
     if not shape.is_in_domain(window) { return number }
-    prove decimals.is_safe(window[..numeral.size]) by { shape_is_safe(shape, window, numeral.size) }
+    prove decimal_syntax.is_safe(window[..numeral.size]) by {
+      shape_is_safe(shape, window, numeral.size)
+    }
+
     proof decimal_is_followed(ending, line, numeral.size)
   }
 
@@ -301,7 +304,8 @@ inline fn read_exponent(text: [u8]) -> (Int, Int)? {
     sign = Int(text[0] == '-' or text[0] == '+')
     sign < size <= 4
       and (every k in sign..size { '0' <= text[k] <= '9' })
-      and value == (if text[0] == '-' { -1 } else { 1 }) * decimals.number_in(text, sign, size)
+      and value
+        == (if text[0] == '-' { -1 } else { 1 }) * decimal_syntax.number_in(text, sign, size)
   }
 
   start = Int(text[0] == '-' or text[0] == '+')

@@ -51,7 +51,7 @@ spec fn is_read_soundly(line: [u8]) -> Bool {
   opaque
 
   numeral = line[..runs.numeral_size(line)]
-  not decimals.is_safe(numeral) or is_u(numeral)
+  not decimal_syntax.is_safe(numeral) or is_u(numeral)
 }
 
 // A line that has the same ending as a good one is good if its u is.
@@ -68,7 +68,7 @@ spec fn is_read_from(line: [u8], point: Point) -> Bool {
 
   content = line.trim_start_chars(whitespace)
   size = runs.numeral_size(content)
-  (is_u(content[..size]) or decimals.is_decimal(content[..size]))
+  (is_u(content[..size]) or decimal_syntax.is_decimal(content[..size]))
     and r_over_b_in(content[size..]) is some(r_over_b)
     and identical(r_over_b, point.r_over_b)
 }

@@ -1,4 +1,5 @@
-// Realistic sweeps of drawdown observations, as pressure loggers record them in pumping tests.
+// The sweeps that the report times: realistic ones, as pressure loggers record them in pumping
+// tests.
 import ../well_function/grid { Point }
 
 // Lengths are in meters, and times in days.
