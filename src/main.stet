@@ -48,7 +48,11 @@ fn print_batches(points: [Point]) {
 }
 
 fn parse_test(input: [u8], options: FitOptions) -> List<Reading> {
-  if options.depths { depths.drawdowns(readings.parse_rows(input)) } else { readings.parse(input) }
+  if options.depths {
+    depths.drawdowns(readings.parse_entries(input))
+  } else {
+    readings.parse(input)
+  }
 }
 
 // Returns the exit code, which is 3 if the aquifer is not determined.

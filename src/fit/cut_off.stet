@@ -7,7 +7,7 @@ import ./samples { Sample }
 import ./type_curve { Shape, ln_zero }
 
 // Further than this from the first sample, the steepest curve has all but died away by itself.
-const reach = 0.02
+const steepest_span = 0.02
 
 // Logarithms that are closer than this may differ only by rounding.
 const least_gap = 1e-11
@@ -18,7 +18,7 @@ pub fn steady(all: [Sample]) -> Shape {
 }
 
 // A shape with this b, cut off just beyond one of the least lags among the wells that it reaches.
-pub fn in_row(all: [Sample], ln_b: F64) -> Shape {
+pub fn at_b(all: [Sample], ln_b: F64) -> Shape {
   reached = all.filter(sample => ln_b + sample.place.ln_r < axis_end.ln())
   best_cut(reached, sample => sample.place.ln_lag(), ln_a => Shape { ln_a, ln_b })
 }
@@ -27,11 +27,11 @@ const most_wells = 16
 
 // The values of ln b that cut off all beyond a well whose log ends in the lead, so that a leaky
 // curve can give that end a drawdown to itself. The wells that end highest come first.
-pub fn rows(all: [Sample]) -> List<F64> {
+pub fn ln_bs_beyond_wells(all: [Sample]) -> List<F64> {
   behind = samples.behind_the_lead(all)
   var ends = List<Sample>(), found = List<F64>()
   for at, sample in all {
-    if behind[at] <= reach { ends.push(sample) }
+    if behind[at] <= steepest_span { ends.push(sample) }
   }
 
   for end in ends.sorted_by(sample => -sample.drawdown) {
@@ -44,13 +44,15 @@ pub fn rows(all: [Sample]) -> List<F64> {
 // The ln a or ln b whose cut-off is just beyond this ln lag or ln r.
 fn just_beyond(position: F64) -> F64 { axis_end.ln() - position - least_gap / 2.0 }
 
-// Over so short a reach, the curve hardly changes but for where it's cut off. So one curve's
+// Over so short a span, the curve hardly changes but for where it's cut off. So one curve's
 // running sums tell what each cut would take off the sum of squares.
 fn best_cut(all: [Sample], position: fn(Sample) -> F64, shape_at: fn(F64) -> Shape) -> Shape {
   first = all.map(sample => position(sample)).min() else 0.0
-  near =
-    all.filter(sample => position(sample) <= first + reach).sorted_by(sample => position(sample))
-  values = shape_at(just_beyond(first + reach)).curve(near.map(sample => sample.place)).values
+  near = all
+    .filter(sample => position(sample) <= first + steepest_span)
+    .sorted_by(sample => position(sample))
+  values =
+    shape_at(just_beyond(first + steepest_span)).curve(near.map(sample => sample.place)).values
 
   // W may be as small as 1e-281, so it's scaled before it's squared.
   peak = max(values.max() else 0.0, F64.smallest_normal())

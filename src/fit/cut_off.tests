@@ -24,11 +24,11 @@ test "no other cut between wells fits steady drawdown better" (crowd: Crowd) {
   expect_best(all, steady(all), cuts)
 }
 
-test "no other cut between times fits better in its row" (crowd: Crowd) {
+test "no other cut between times fits better at its b" (crowd: Crowd) {
   ln_b = each(ln_zero, 0.0, 3.0)
   all = crowd.map(((step, s)) => sample_at(3.0, offset(step), F64(s) / 128.0))
   cuts = all.map(it => Shape { ln_a: F64(511.9999).ln() - it.place.ln_lag(), ln_b })
-  expect_best(all, in_row(all, ln_b), cuts)
+  expect_best(all, at_b(all, ln_b), cuts)
 }
 
 test "the end of a well's log gets a drawdown to itself, though a farther well has less lag" {
@@ -41,7 +41,7 @@ test "the end of a well's log gets a drawdown to itself, though a farther well h
   ].map(((ln_r, ln_t, s)) => sample_at(ln_r, ln_t, s))
 
   // The farthest well never leads.
-  found = rows(all)
+  found = ln_bs_beyond_wells(all)
   expect found.size == 3
-  expect Samples(all).evaluate(in_row(all, found[0])).trial.sum < 1e-30
+  expect Samples(all).evaluate(at_b(all, found[0])).trial.sum < 1e-30
 }

@@ -1,7 +1,7 @@
 import random
 
 fn from_text(sheet: Str) -> List<F64> {
-  drawdowns(readings.parse_rows(sheet)).map(reading => reading.drawdown)
+  drawdowns(readings.parse_entries(sheet)).map(reading => reading.drawdown)
 }
 
 test "each well has its own resting depth, which may be anywhere" {
@@ -53,13 +53,13 @@ test "drawdowns come back from their depths, at any marks and in any order" (
   for well in 0..3 { all.push(Pumped { well, time: 0, eighths: 0 }) }
   rng.shuffle(edit all)
 
-  var rows = List<Row>(), expected = List<Reading>()
+  var entries = List<Entry>(), expected = List<Reading>()
   for at, Pumped { well, time, eighths } in all {
     reading = Reading { distance: F64(well + 1), time: F64(time), drawdown: F64(eighths) / 8.0 }
     level = reading.drawdown + F64(marks[well]) / 8.0
-    rows.push(Row { number: at + 1, distance: reading.distance, time: reading.time, level })
+    entries.push(Entry { number: at + 1, distance: reading.distance, time: reading.time, level })
     expected.push(reading)
   }
 
-  expect drawdowns(rows) == expected
+  expect drawdowns(entries) == expected
 }

@@ -6,7 +6,7 @@ pub data Reading { distance: F64, time: F64, drawdown: F64 }
   where 0.0 < distance <= F64.max_value(), 0.0 <= time <= F64.max_value(), drawdown.is_finite()
 
 // A line's number, and the three numbers on it. The third is a drawdown or a depth to water.
-pub data Row { number: Int, distance: F64, time: F64, level: F64 }
+pub data Entry { number: Int, distance: F64, time: F64, level: F64 }
   where 0.0 < distance <= F64.max_value(), 0.0 <= time <= F64.max_value(), level.is_finite()
 
 pub data BadLine { number: Int, reason: Reason }
@@ -24,15 +24,17 @@ pub BadLine is Shown {
 }
 
 // Takes each line's third number as its drawdown.
-pub fn parse(input: [u8]) -> List<Reading> { parse_rows(input).map(row => row.reading(row.level)) }
+pub fn parse(input: [u8]) -> List<Reading> {
+  parse_entries(input).map(entry => entry.reading(entry.level))
+}
 
-pub fn Row.reading(self, drawdown: F64) -> Reading {
+pub fn Entry.reading(self, drawdown: F64) -> Reading {
   Reading { distance: @distance, time: @time, drawdown }
 }
 
 // Takes the whole input, which may begin with a byte-order mark.
-pub fn parse_rows(input: [u8]) -> List<Row> {
-  var rows = List<Row>(), may_be_header = true
+pub fn parse_entries(input: [u8]) -> List<Entry> {
+  var entries = List<Entry>(), may_be_header = true
   for at, line in input[pieces.skip_mark(input)..].lines() {
     // What follows such a CR was meant as another line, and a comment would swallow it.
     if line.trim().has('\r') { fail BadLine { number: at + 1, reason: :lone_cr } }
@@ -41,13 +43,13 @@ pub fn parse_rows(input: [u8]) -> List<Row> {
     if content.is_empty() { continue }
     is_header = may_be_header and not content.any(byte => byte.is_digit())
     may_be_header = false
-    if not is_header { rows.push(parse_row(content, at + 1)) }
+    if not is_header { entries.push(parse_entry(content, at + 1)) }
   }
 
-  rows
+  entries
 }
 
-fn parse_row(content: [u8], number: Int) -> Row {
+fn parse_entry(content: [u8], number: Int) -> Entry {
   if may_have_decimal_comma(content) { fail BadLine { number, reason: :decimal_comma } }
 
   (first, after_first) = cut_field(content)
@@ -60,7 +62,7 @@ fn parse_row(content: [u8], number: Int) -> Row {
 
   if not (distance > 0.0) { fail BadLine { number, reason: :distance } }
   if not (time >= 0.0) { fail BadLine { number, reason: :time } }
-  Row { number, distance, time, level }
+  Entry { number, distance, time, level }
 }
 
 // Is it two numbers, if its only comma is taken as a point?

@@ -43,10 +43,10 @@ test "no reading is lost in a comment or a header whose line ends in CR alone" {
   expect parse(text) fails BadLine { number: 1, reason: :lone_cr }
 }
 
-test "a row has its line's number, which counts comments, the header and blank lines" {
-  expect parse_rows("# well A\nr t s\n30 0 4.5\r\n\n30, 0.5 -0.25") == [
-    Row { number: 3, distance: 30.0, time: 0.0, level: 4.5 },
-    Row { number: 5, distance: 30.0, time: 0.5, level: -0.25 },
+test "an entry has its line's number, which counts comments, the header and blank lines" {
+  expect parse_entries("# well A\nr t s\n30 0 4.5\r\n\n30, 0.5 -0.25") == [
+    Entry { number: 3, distance: 30.0, time: 0.0, level: 4.5 },
+    Entry { number: 5, distance: 30.0, time: 0.5, level: -0.25 },
   ]
 }
 

@@ -1,5 +1,5 @@
 // Finds the least sums of squares with no starting guess. It scans every shape that the readings
-// can tell apart, in rows of one b, and descends from each dip in each row. To those ends it adds
+// can tell apart, one b at a time, and descends from each dip at each b. To those ends it adds
 // the best shapes that lean on the cut-off at 512.
 import parallel
 import ../well_function/grid { axis_end }
@@ -18,17 +18,17 @@ pub type Ends = List<Trial> where it.size > 0
 pub fn search(all: [Sample], most_scanned: bins.Most = 256) -> Found {
   require all.size > 0
 
-  (samples, cut_rows) = (Samples(all), cut_off.rows(all))
+  (samples, cut_ln_bs) = (Samples(all), cut_off.ln_bs_beyond_wells(all))
   smooth = if all.size <= most_scanned {
-    scan(samples, cut_rows)
+    scan(samples, cut_ln_bs)
   } else {
-    refine(samples, scan(Samples(bins.condense(all, most_scanned)), cut_rows))
+    refine(samples, scan(Samples(bins.condense(all, most_scanned)), cut_ln_bs))
   }
 
   Found {
     steady: with_shapes(samples, smooth.steady, [cut_off.steady(all)]),
-    theis: with_shapes(samples, smooth.theis, [cut_off.in_row(all, ln_zero)]),
-    leaky: with_shapes(samples, smooth.leaky, cut_rows.map(ln_b => cut_off.in_row(all, ln_b))),
+    theis: with_shapes(samples, smooth.theis, [cut_off.at_b(all, ln_zero)]),
+    leaky: with_shapes(samples, smooth.leaky, cut_ln_bs.map(ln_b => cut_off.at_b(all, ln_b))),
   }
 }
 
@@ -36,14 +36,15 @@ fn with_shapes(samples: Samples, ends: [Trial], shapes: [Shape]) -> List<Trial> 
   best_first(ends + shapes.map(shape => samples.evaluate(shape).trial))
 }
 
-fn scan(samples: Samples, cut_rows: [F64]) -> Found {
+fn scan(samples: Samples, cut_ln_bs: [F64]) -> Found {
   places = samples.places
   steady = descend_from_dips(samples, b_ticks(places, farthest).map(ln_b => steady_shape(ln_b)))
-  theis = descend_from_dips(samples, row(places, ln_zero))
+  theis = descend_from_dips(samples, shapes_at_b(places, ln_zero))
 
-  // A curve that's nearly steady has a narrow dip, which may lie between the usual rows.
-  rows = b_ticks(places, farthest_row) + [steady[0].shape.ln_b] + cut_rows
-  leaky = parallel.map(rows, ln_b => descend_from_dips(samples, row(places, ln_b))).flatten()
+  // A curve that's nearly steady has a narrow dip, which may lie between the usual values of b.
+  ln_bs = b_ticks(places, farthest_leaky) + [steady[0].shape.ln_b] + cut_ln_bs
+  leaky =
+    parallel.map(ln_bs, ln_b => descend_from_dips(samples, shapes_at_b(places, ln_b))).flatten()
   Found { steady, theis, leaky: best_first(leaky) }
 }
 
@@ -151,9 +152,9 @@ fn best_first(ends: [Trial]) -> List<Trial> { ends.sorted_by(trial => trial.sum)
 const ln_last = axis_end.ln() - 1e-9
 
 // As ln a or ln b falls by x, the curve comes within about 1 / x of a constant drawdown. The scans
-// of one value follow it all the way, and the leaky rows leave the rest to their descents.
+// of one value follow it all the way, and the leaky one leaves the rest to its descents.
 const farthest = 1e15
-const farthest_row = 1e4
+const farthest_leaky = 1e4
 
 const usual_step = 0.25
 
@@ -163,7 +164,7 @@ fn b_ticks(places: [Place], length: F64) -> List<F64> {
 }
 
 // The shapes with this b, from where the drawdown has barely arrived to where it's all steady.
-fn row(places: [Place], ln_b: F64) -> List<Shape> {
+fn shapes_at_b(places: [Place], ln_b: F64) -> List<Shape> {
   // At this ln a, a reading's v is 1, and leakage begins to tell.
   leaks = places.map(place => 2.0 * ln_b + place.ln_t - F64(4).ln())
   arrivals = places.map(place => -place.ln_lag())
@@ -179,7 +180,7 @@ fn row(places: [Place], ln_b: F64) -> List<Shape> {
 }
 
 // A mark is where a reading's u, v or r/B is 1, and W only turns within this far of one.
-const reach = 7.0
+const turning_width = 7.0
 
 // The numbers from `top` down to `bottom`. They're `step` apart near a mark, and spread out
 // geometrically away from them all.
@@ -189,7 +190,7 @@ fn ticks(top: F64, bottom: F64, step: F64, marks: [F64]) -> List<F64> {
     distance = least(marks, mark => (mark - at).abs())
 
     // Far enough out, a double can't take so short a step.
-    at = max(at - max(max(step, (distance - reach) / 3.0), 1e-12 * at.abs()), bottom)
+    at = max(at - max(max(step, (distance - turning_width) / 3.0), 1e-12 * at.abs()), bottom)
     found.push(at)
   }
 

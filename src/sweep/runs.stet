@@ -164,7 +164,7 @@ inline fn Numeral.is_usual(self, window: [u8]) -> Bool {
   proved require @is_marked(window)
   claim if result {
     @marks >> @size == 0
-      and Shape { whole: 1, count: @size - 1, exponent: 1 - most_digits }.describes(window[..@size])
+      and Form { whole: 1, count: @size - 1, exponent: 1 - most_digits }.describes(window[..@size])
   }
 
   @marks == 2 and window[1] == '.' and 2 <= @size <= most_digits + 1
@@ -172,11 +172,11 @@ inline fn Numeral.is_usual(self, window: [u8]) -> Bool {
 
 // A numeral has `count` digits, `whole` of them before its point. Its value is those digits, padded
 // to `most_digits`, times 10^exponent.
-data Shape { whole: DigitCount, count: DigitCount, exponent: powers.Exponent }
+data Form { whole: DigitCount, count: DigitCount, exponent: powers.Exponent }
 type DigitCount = Int where 0 <= it <= most_digits
 
-// Is the numeral a decimal of this shape?
-spec fn Shape.describes(self, numeral: [u8]) -> Bool {
+// Is the numeral a decimal of this form?
+spec fn Form.describes(self, numeral: [u8]) -> Bool {
   end = decimal_syntax.mantissa_end(numeral)
   @count > 0
     and @whole == decimal_syntax.whole_size(numeral)
@@ -185,11 +185,11 @@ spec fn Shape.describes(self, numeral: [u8]) -> Bool {
 }
 
 // Returns none unless the numeral is digits, with or without a point and an exponent.
-inline fn Numeral.shape(self, window: [u8]) -> Shape? {
+inline fn Numeral.form(self, window: [u8]) -> Form? {
   require window.size == window_size
 
   proved require @is_marked(window)
-  claim if result is some(shape) { @marks >> @size == 0 and shape.describes(window[..@size]) }
+  claim if result is some(form) { @marks >> @size == 0 and form.describes(window[..@size]) }
 
   if @marks >> @size != 0 { return none }
 
@@ -204,7 +204,7 @@ inline fn Numeral.shape(self, window: [u8]) -> Shape? {
   prove every k in 0..whole { '0' <= numeral[k] <= '9' }
   prove every k in whole + 1..end { '0' <= numeral[k] <= '9' }
   prove end == decimal_syntax.mantissa_end(numeral)
-  if end == @size { return Shape { whole, count, exponent: whole - most_digits } }
+  if end == @size { return Form { whole, count, exponent: whole - most_digits } }
   if window[end] | 0x20 != 'e' { return none }
 
   (written, size) = try read_exponent(window[end + 1..][..4])
@@ -216,7 +216,7 @@ inline fn Numeral.shape(self, window: [u8]) -> Shape? {
     Int(window[end + 1] == '-' or window[end + 1] == '+'),
     size,
   )
-  Shape { whole, count, exponent: try powers.Exponent.of(whole - most_digits + written) }
+  Form { whole, count, exponent: try powers.Exponent.of(whole - most_digits + written) }
 }
 
 // Returns the number of lines in a run that are sure to be good, without working out their values.
@@ -236,10 +236,10 @@ pub simd fn count_good(text: [u8], bounds: [Size], ending: Ending) -> Size {
       continue
     }
 
-    shape = numeral.shape(window) else return number
-    if not shape.is_in_domain(window) { return number }
+    form = numeral.form(window) else return number
+    if not form.is_in_domain(window) { return number }
     prove decimal_syntax.is_safe(window[..numeral.size]) by {
-      shape_is_safe(shape, window, numeral.size)
+      form_is_safe(form, window, numeral.size)
     }
 
     proof decimal_is_followed(ending, line, numeral.size)
@@ -249,7 +249,7 @@ pub simd fn count_good(text: [u8], bounds: [Size], ending: Ending) -> Size {
 }
 
 // Is the number above 0 and below 500?
-inline fn Shape.is_in_domain(self, window: [u8]) -> Bool {
+inline fn Form.is_in_domain(self, window: [u8]) -> Bool {
   require window.size == window_size
 
   first_nonzero = masks.bitmask_x32(k => i8.wrap(window[k]) > '0').trailing_zeros()
@@ -280,7 +280,7 @@ simd fn Block.scan(edit self, text: [u8], bounds: [Size], ending: Ending) -> Cou
       digits[0] = window[0] & 0xf
       @scales[slot] = powers.of_ten(1 - most_digits)
     } else {
-      Shape { whole, count, exponent } = numeral.shape(window) else return slot
+      Form { whole, count, exponent } = numeral.form(window) else return slot
       (before, counted) = (stencil[width - whole..][..width], stencil[width - count..][..width])
       for k in 0..width {
         digits[k] = ((window[k] & before[k]) | (window[k + 1] & ~before[k])) & counted[k]

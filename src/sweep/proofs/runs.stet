@@ -11,9 +11,9 @@ proof fn number_moves(part: [u8], text: [u8], offset: Int, from: Int, to: Int) {
   if from < to { number_moves(part, text, offset, from, to - 1) }
 }
 
-proof fn shape_is_safe(shape: Shape, window: [u8], size: Int) {
-  require window.size == window_size, 1 <= size <= width, shape.describes(window[..size])
-  require shape.is_in_domain(window)
+proof fn form_is_safe(form: Form, window: [u8], size: Int) {
+  require window.size == window_size, 1 <= size <= width, form.describes(window[..size])
+  require form.is_in_domain(window)
   claim decimal_syntax.is_safe(window[..size])
 }
 
