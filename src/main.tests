@@ -1,6 +1,7 @@
 // Runs the real main on a simulated machine. `at` is tested here, and each other command in the
 // folder that serves it.
 import server/scenarios { CommandResult, run_command, write_file }
+import ./fit/command { not_determined }
 
 pub fn with_tool(scene: fn()) { scenarios.run(main, autostart: false, scene) }
 
@@ -31,133 +32,6 @@ test "at refuses a point outside the domain" with scenarios {
     expect run_command("at 512 1") == refusal("u must be above 0 and below 512")
     expect run_command("at 1 -1") == refusal("r/B must be at least 0 and below 512")
     expect run_command("at nan 1").exit_code == 2
-  })
-}
-
-const four_wells = """
-  30,0.0153,0.138 30,0.0181,0.141 30,0.0229,0.150 30,0.0292,0.155 30,0.0361,0.163
-  30,0.0458,0.171 30,0.066,0.180 30,0.0868,0.190 30,0.125,0.201 30,0.167,0.210 30,0.208,0.217
-  30,0.25,0.220 30,0.292,0.224 30,0.333,0.228 60,0.0188,0.081 60,0.0236,0.089 60,0.0299,0.094
-  60,0.0368,0.101 60,0.0472,0.109 60,0.0667,0.120 60,0.0882,0.127 60,0.125,0.137
-  60,0.167,0.148 60,0.208,0.155 60,0.25,0.158 60,0.292,0.160 60,0.333,0.164 90,0.0243,0.069
-  90,0.0306,0.077 90,0.0375,0.083 90,0.0468,0.091 90,0.0674,0.100 90,0.0896,0.109
-  90,0.125,0.120 90,0.167,0.129 90,0.208,0.136 90,0.25,0.141 90,0.292,0.142 90,0.333,0.143
-  120,0.025,0.057 120,0.0313,0.063 120,0.0382,0.068 120,0.05,0.075 120,0.0681,0.086
-  120,0.0903,0.092 120,0.125,0.105 120,0.167,0.113 120,0.208,0.122 120,0.25,0.125
-  120,0.292,0.127 120,0.333,0.129
-  """
-
-test "fit prints the leaky aquifer of a spreadsheet's four wells" with scenarios {
-  rows = four_wells.words().list().join("\r\n")
-  expected = "readings 51\nT 1.677e3 4.287e1\nS 1.767e-3 1.131e-4\nB 7.441e2 9.093e1\nc 3.302e2\n"
-    + "rms 5.852e-3\n"
-  with_tool(() => {
-    write_file("test.csv", "\u{feff}distance (m),time (d),drawdown (m)\r\n{rows}\r\n")
-    expect run_command("fit 761 test.csv") == CommandResult { stdout: expected }
-  })
-}
-
-test "fit takes mixed wells and negative drawdowns, in meters and seconds" with scenarios {
-  input = "# meters and seconds\n\n25\t20\t0.064\n110\t20\t-0.002\n25\t45\t0.233\n"
-    + "110\t45\t-0.005\n25\t90\t0.436\n110\t90\t-0.004\n25\t180\t0.65\n110\t180\t0.006\n"
-    + "25\t360\t0.814\n110\t360\t0.028\n25\t720\t0.897\n110\t720\t0.058\n25\t1500\t0.917\n"
-    + "110\t1500\t0.072\n25\t3600\t0.918\n110\t3600\t0.072\n"
-  expected = "readings 16\nT 5.750e-4 4.359e-6\nS 9.963e-5 4.208e-7\nB 4.454e1 3.607e-1\n"
-    + "c 3.450e6\nrms 2.006e-3\n"
-  with_tool(() => {
-    expect run_command("fit 0.004", input: input) == CommandResult { stdout: expected }
-  })
-}
-
-test "fit prints no B or c if the Theis fit is as good" with scenarios {
-  input = "r t s\n40 1 0.142\n40 2 0.213\n40 4 0.309\n40 8 0.391\n40 15 0.487\n40 30 0.58\n"
-    + "40 60 0.668\n40 120 0.767\n40 240 0.863\n40 480 0.952\n"
-  expected =
-    "readings 10\nT 3.180e-1 1.981e-3\nS 2.060e-4 4.680e-6\nB none\nc none\n" + "rms 4.074e-3\n"
-  with_tool(() => {
-    expect run_command("fit 0.55 -", input: input) == CommandResult { stdout: expected }
-  })
-}
-
-fn not_determined(why: Str) -> CommandResult {
-  CommandResult { exit_code: 3, stderr: "leaky: not determined: {why}\n" }
-}
-
-test "fit says why an aquifer is not determined, with exit code 3" with scenarios {
-  steady = "20 2 0.773\n20 3 0.776\n20 4 0.77\n20 5 0.776\n60 2 0.436\n60 3 0.436\n60 4 0.443\n"
-    + "60 5 0.437\n150 2 0.194\n150 3 0.197\n150 4 0.198\n150 5 0.194\n"
-  with_tool(() => {
-    expect run_command("fit 500", input: steady)
-      == not_determined("steady drawdown fits as well, and says nothing of S")
-    for input in ["r,t,s\n20,0.001,0.222\n20,0.01,0.545\n20,0.1,0.755\n", ""] {
-      expect run_command("fit 500", input: input)
-        == not_determined("there are fewer than 4 readings")
-    }
-  })
-}
-
-test "fit names its first bad line" with scenarios {
-  input = "# well A\nr t s\n20 0.001 0.222\n20 0.01 0.545\n\nr t s\n0 0.1 0.755\n20 1 0.772\n"
-  with_tool(() => {
-    expect run_command("fit 500", input: input)
-      == refusal("line 6: expected three finite numbers, r, t and s")
-    expect run_command("fit 500 x") == refusal("\"x\": no such file or folder")
-  })
-}
-
-test "fit names a bad Q" with scenarios {
-  input = "20 0.001 0.222\n20 0.01 0.545\n20 0.1 0.755\n20 1 0.772\n"
-  rate = each("0", "-5", "1e-999", "1e999", "nan", "inf", "-inf", "fast")
-  with_tool(() => {
-    CommandResult { exit_code, stdout, stderr } = run_command("fit {rate}", input: input)
-    expect (exit_code, stdout) == (2, "")
-    expect stderr.contains("Q")
-  })
-}
-
-test "fit --curve lists each reading in its place, with its fitted drawdown" with scenarios {
-  wells = """
-    20 0 0
-    20 1 0.769
-    20 0.001 0.221
-    20 0.01 0.544
-    20 0.1 0.757
-    20 0.1 0.761
-    150 0.00001 -0.002
-    150 0.01 0.03
-    150 0.1 0.179
-    150 1 0.192
-
-    """
-  expected = """
-    20 0 0 0 0
-    20 1 0.769 7.721e-1 -3.125e-3
-    20 0.001 0.221 2.192e-1 1.813e-3
-    20 0.01 0.544 5.446e-1 -6.422e-4
-    20 0.1 0.757 7.575e-1 -5.168e-4
-    20 0.1 0.761 7.575e-1 3.483e-3
-    150 0.00001 -0.002 0 -2.000e-3
-    150 0.01 0.03 3.541e-2 -5.412e-3
-    150 0.1 0.179 1.778e-1 1.179e-3
-    150 1 0.192 1.915e-1 5.234e-4
-
-    """
-  with_tool(() => {
-    write_file("wells.txt", wells)
-    expect run_command("fit 500 wells.txt --curve") == CommandResult { stdout: expected }
-    expect run_command("fit 500 --curve", input: "1 1 1\n")
-      == not_determined("there are fewer than 4 readings")
-  })
-}
-
-test "fit takes a line that mixes a comma and spaces, and a drawdown at t = 0 as it is"
-    with scenarios {
-  input = "20 0 0.004\n20 0.001 0.221\n20 0.01 0.544\n20 0.1 0.757\n20 1 0.769\n"
-    + "150, 0.01 0.03\n150 0.1, 0.179\n150 1 0.192\n"
-  expected = "readings 8\nT 2.490e2 1.810e0\nS 4.113e-4 8.000e-6\nB 1.968e2 3.172e0\nc 1.555e2\n"
-    + "rms 2.637e-3\n"
-  with_tool(() => {
-    expect run_command("fit 500", input: input) == CommandResult { stdout: expected }
   })
 }
 
@@ -318,51 +192,5 @@ test "fit --depths refuses two wells' logs, of which one ends in a spike" with s
 
   with_tool(() => {
     expect is_not_determined(run_command("fit 1 --depths", input: sheet))
-  })
-}
-
-const too_few_show = "too few readings show a drawdown"
-
-test "fit refuses readings of which only three show a drawdown" with scenarios {
-  input = "24.4 0.0005 0\n24.4 0.002 0\n24.4 0.008998 0.016\n24.4 0.038693 1.263\n17.6 0.0005 0\n"
-    + "17.6 0.0012057 0\n17.6 0.0030889 0.001\n"
-  sheet = "20 0 4.312\n20 0.00001 4.311\n20 0.00002 4.312\n20 0.001 4.533\n20 0.01 4.856\n"
-    + "20 0.1 5.069\n"
-  with_tool(() => {
-    expect run_command("fit 1820", input: input) == not_determined(too_few_show)
-    expect run_command("fit 500 --depths --curve", input: sheet) == not_determined(too_few_show)
-  })
-}
-
-test "fit refuses dozens of wells of which only two show a drawdown" with scenarios {
-  set_time_limit(120s)
-  var input = ""
-  for well in 0..each(40, 36) {
-    for k in 0..7 {
-      s = if k == 0 { [0.003, 0.001].get(well) else 0.0 } else { 0.0 }
-      input.add("{100.0 * F64(1.1).powi(well)} {0.006 / F64(2).powi(k)} {s}\n")
-    }
-  }
-
-  with_tool(() => {
-    expect run_command("fit 3000", input: input) == not_determined(too_few_show)
-  })
-}
-
-test "fit takes four readings that show a drawdown, though one is a repeat" with scenarios {
-  input = "20 0 0.002\n20 0.00001 -0.001\n20 0.001,0.221\n20 0.01 0.544\n20 1, 0.769\n20,1,0.773\n"
-  expected = "readings 6\nT 2.508e2 3.285e0\nS 4.044e-4 8.897e-6\nB 2.006e2 6.604e0\nc 1.604e2\n"
-    + "rms 1.472e-3\n"
-  with_tool(() => {
-    expect run_command("fit 500", input: input) == CommandResult { stdout: expected }
-  })
-}
-
-test "fit names a line whose decimal comma hides a missing field" with scenarios {
-  sheet = "r,t,depth\n20,0,4.312\n20 0.1,5.069 # one comma, and three numbers\n20 5, 81\n20,5,81\n"
-    + "20 5,081 # t is missing, by a slip\n20,1 5.081\n"
-  with_tool(() => {
-    expect run_command(each("fit 500 --depths", "fit 500"), input: sheet)
-      == refusal("line 6: this may be two numbers, one with a decimal comma, and not r, t and s")
   })
 }
