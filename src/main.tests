@@ -25,11 +25,18 @@ test "at prints one value" with scenarios {
   })
 }
 
+test "at gives the Theis well function when r/B is 0" with scenarios {
+  with_tool(() => {
+    expect run_command("at 1 0") == CommandResult { stdout: "0.21938393439552029\n" }
+  })
+}
+
 test "at refuses a point outside the domain" with scenarios {
   with_tool(() => {
     expect run_command("at 0 1") == refusal("u must be above 0 and below 512")
     expect run_command("at 512 1") == refusal("u must be above 0 and below 512")
     expect run_command("at 1 -1") == refusal("r/B must be at least 0 and below 512")
+    expect run_command("at 1 512") == refusal("r/B must be at least 0 and below 512")
     expect run_command("at nan 1").exit_code == 2
   })
 }

@@ -257,6 +257,21 @@ test "fit refuses dozens of wells of which only two show a drawdown" with scenar
   })
 }
 
+test "fit refuses readings that two aquifers fit equally well" with scenarios {
+  input = """
+    2.86 3.963 0.06417
+    2.964 1.483 0.023532
+    1.436 0.2135 0.011285
+    2.86 3.963 0.06417
+    2.964 1.483 0.023532
+    1.436 0.2135 0.011285
+
+    """
+  with_tool(() => {
+    expect run_command("fit 1", input: input) == not_determined("there's no single best fit")
+  })
+}
+
 test "fit names a bad Q" with scenarios {
   input = """
     20 0.001 0.222

@@ -161,3 +161,21 @@ test "fit --depths names a bad line, or else the first that has no drawdown" wit
       == refusal("line 1: its drawdown is too large for a double")
   })
 }
+
+test "fit --depths names the resting depth that differs, however r is spelled" with scenarios {
+  sheet = """
+    r,t,depth
+    20,0,4.312
+    20,0.001,4.533
+    20,0,4.3120
+    20,0.01,4.856
+    20,0.1,5.069
+    20.0,0,4.313
+    20,1,5.081
+
+    """
+  with_tool(() => {
+    expect run_command("fit 500 --depths", input: sheet)
+      == refusal("line 7: its well already has a different resting depth")
+  })
+}

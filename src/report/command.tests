@@ -14,6 +14,47 @@ test "map draws a row for each cell of r/B" with scenarios {
   })
 }
 
+test "map labels its axes, and explains its marks" with scenarios {
+  expected = """
+    Branch map (each cell spans a factor of 2, and is labeled by where it starts)
+
+          r/B
+          256 | # # # # # # # # # # # # # # # # # # # # # # # # #
+          128 | # # # # # # # # # # # # # # # # # # # # # # # # #
+           64 | # # # # # # # # # # # # # # # # # # # # # # # # #
+           32 | # # # # # # # # # # # # # # # # # # # # # # # # #
+           16 | # # # # # # # # # # # # # # # # # # # # # # # # #
+            8 | o o o o o o o o o o o o o o o o o o o o o # # # #
+            4 | o o o o o o o o o o o o o o o o o o o o o # # # #
+            2 | o o o o o o o o o o o o o o o o o o o o o # # # #
+            1 | . . . . . . . . . . . . . . . . . o o o o # # # #
+          0.5 | . . . . . . . . . . . . . . . . . o o o o # # # #
+         0.25 | . . . . . . . . . . . . . . . . . o o o o # # # #
+        0.125 | . . . . . . . . . . . . . . . . . o o o o # # # #
+       0.0625 | . . . . . . . . . . . . . . . . . o o o o # # # #
+       0.0312 | . . . . . . . . . . . . . . . . . o o o o # # # #
+       0.0156 | . . . . . . . . . . . . . . . . . o o o o # # # #
+      0.00781 | . . . . . . . . . . . . . . . . . o o o o # # # #
+      0.00391 | . . . . . . . . . . . . . . . . . o o o o # # # #
+      0.00195 | . . . . . . . . . . . . . . . . . o o o o # # # #
+     0.000977 | . . . . . . . . . . . . . . . . . o o o o # # # #
+     0.000488 | . . . . . . . . . . . . . . . . . o o o o # # # #
+     0.000244 | . . . . . . . . . . . . . . . . . o o o o # # # #
+     0.000122 | . . . . . . . . . . . . . . . . . o o o o # # # #
+      6.1e-05 | . . . . . . . . . . . . . . . . . o o o o # # # #
+     3.05e-05 | . . . . . . . . . . . . . . . . . o o o o # # # #
+            0 | . . . . . . . . . . . . . . . . . o o o o # # # #
+              +-+---------+---------+---------+---------+-------- u
+                0         0.000488  0.0156    0.5       16
+
+                . series   o quadrature   # asymptotic
+
+    """
+  with_tool(() => {
+    expect run_command("map") == CommandResult { stdout: expected }
+  })
+}
+
 test "a seam that's above the stated error is reported, with exit code 1" with scenarios {
   set_time_limit(120s)
   with_spoiled_tool(() => {

@@ -7,6 +7,19 @@ import ./plain
 
 const short_sweep = "# u r/B\n40 0.1\n4 0.1\n\n0.4 0.1\n0.04 0.1\n"
 
+// It has every form of line, and passes through each branch.
+const untidy_sweep = """
+  \u{feff}# u r/B\r
+  40,0.1\r
+  3.2e1 0.1 # on a seam\r
+  \r
+  4\t0.1\r
+  2 , 0.1\r
+  0.040 0.1\r
+  1e-9 16\r
+  0.5 1.5
+  """
+
 // About 400 KB, which is several pieces, and is enough for a file to be read twice.
 fn long_sweep() -> Text {
   var text = "# u r/B\n"
@@ -35,6 +48,32 @@ test "batches prints the first and last observation of each" with scenarios {
   with_tool(() => {
     expect run_command("batches", input: short_sweep)
       == CommandResult { stdout: "1 1 asymptotic\n2 2 quadrature\n3 4 series\n" }
+  })
+}
+
+test "sweep and batches take every form of line" with scenarios {
+  values = """
+    40 0.1 1.0367099751283676e-19
+    32 0.1 3.84067033746065e-16
+    4 0.1 0.003777354055797786
+    2 0.1 0.04885361641434521
+    0.04 0.1 2.6288098069205375
+    1e-9 16 6.99882332787299e-8
+    0.5 1.5 0.3006641429665191
+
+    """
+  batches = """
+    1 2 asymptotic
+    3 4 quadrature
+    5 5 series
+    6 6 asymptotic
+    7 7 series
+
+    """
+  with_tool(() => {
+    write_file("well.txt", untidy_sweep)
+    expect run_command("sweep well.txt") == CommandResult { stdout: values }
+    expect run_command("batches", input: untidy_sweep) == CommandResult { stdout: batches }
   })
 }
 
@@ -88,6 +127,13 @@ test "lines that end in CR alone are refused, and aren't lost in a comment" with
   with_tool(() => {
     expect run_command(command, input: text)
       == refusal("line 1: expected LF or CR LF to end the line, and not CR alone")
+  })
+}
+
+test "a lone CR in a comment is named before a later bad line" with scenarios {
+  with_tool(() => {
+    expect run_command("sweep", input: "4 0.1\n\n0.4 0.1 # noon\r0.04 0.1\n0 1\n")
+      == refusal("line 3: expected LF or CR LF to end the line, and not CR alone")
   })
 }
 
