@@ -1,16 +1,24 @@
 #!/bin/sh
-# Fits a logger's 100,000 readings with the built program. They're made by `sweep`, for a rate of 760
-# from an aquifer with T = 1700 and S = 0.0018.
+# Fits a logger's 100,000 readings with the built program. Unless a case says otherwise, they're
+# for a rate of 760, from an aquifer with T = 1700 and S = 0.0018.
 set -eu
+
+# Takes Q, T, S and 1/B, and adds that aquifer's drawdown to each line "r t" of its input. A u above
+# 500 is taken as 500, which is in the domain and has next to no drawdown.
+add_drawdowns() {
+  cat > places
+  awk -v T="$2" -v S="$3" -v b="$4" '{
+    u = $1 * $1 * S / (4 * T * $2)
+    printf "%.17g %.17g\n", u < 500 ? u : 500, $1 * b
+  }' places | "$PROGRAM" sweep | paste -d ' ' places - |
+    awk -v Q="$1" -v T="$2" '{ printf "%s %s %.17g\n", $1, $2, Q / (16 * atan2(1, 1) * T) * $5 }'
+}
 
 # Takes 1/B, and the size of the scatter.
 log_two_wells() {
-  awk 'BEGIN { for (k = 1; k <= 50000; k++) printf "30 %.17g\n120 %.17g\n", k / 43200, k / 43200 }' > places
-  awk -v b="$1" '{ printf "%.17g %.17g\n", $1 * $1 * 0.0018 / (4 * 1700 * $2), $1 * b }' places |
-    "$PROGRAM" sweep | paste -d ' ' places - |
-    awk -v size="$2" '{
-      printf "%s,%s,%.9f\n", $1, $2, 760 / (16 * atan2(1, 1) * 1700) * $5 + size * sin(NR * NR % 9973)
-    }' > in
+  awk 'BEGIN { for (k = 1; k <= 50000; k++) printf "30 %.17g\n120 %.17g\n", k / 43200, k / 43200 }' |
+    add_drawdowns 760 1700 0.0018 "$1" |
+    awk -v size="$2" '{ printf "%s,%s,%.9f\n", $1, $2, $3 + size * sin(NR * NR % 9973) }' > in
 }
 
 expect_values() {
@@ -64,9 +72,7 @@ awk 'BEGIN { for (k = 1; k <= 100000; k++)
 expect_refusal
 
 # README.md's warning of rounding: T is 250, but the drawdown only reaches five steps of the gauge.
-awk 'BEGIN { for (k = 1; k <= 100000; k++) printf "1500 %.17g\n", k / 86400 }' > places
-awk '{ u = $1 * $1 * 0.0004 / (4 * 250 * $2); printf "%.17g 3.75\n", u < 500 ? u : 500 }' places |
-  "$PROGRAM" sweep | paste -d ' ' places - |
-  awk '{ printf "%s %s %.3f\n", $1, $2, 500 / (16 * atan2(1, 1) * 250) * $5 }' > in
+awk 'BEGIN { for (k = 1; k <= 100000; k++) printf "1500 %.17g\n", k / 86400 }' |
+  add_drawdowns 500 250 0.0004 0.0025 | awk '{ printf "%s %s %.3f\n", $1, $2, $3 }' > in
 timeout 5 "$PROGRAM" fit 500 in > out
 grep -qx 'T 1.043e2 2.125e0' out

@@ -1,4 +1,5 @@
-// Drawdown straight from the ticket's formula. It shares only W with the code that fits it.
+// Drawdown straight from its formula, Q/(4πT) × W(u, r/B). It shares only W with the code that fits
+// it.
 import math { pi }
 import ../well_function/grid { Point }
 import ../well_function/well

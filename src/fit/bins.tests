@@ -1,6 +1,4 @@
-fn sample_at(ln_r: F64, ln_t: F64, drawdown: F64) -> Sample {
-  Sample { place: Place { ln_r, ln_t }, drawdown }
-}
+import ./samples { sample_at }
 
 type Few = Int where 1 <= it <= 8
 

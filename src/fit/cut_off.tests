@@ -1,9 +1,4 @@
-import ./samples { Samples }
-import ./type_curve { Place }
-
-fn sample_at(ln_r: F64, ln_t: F64, drawdown: F64) -> Sample {
-  Sample { place: Place { ln_r, ln_t }, drawdown }
-}
+import ./samples { Samples, sample_at }
 
 // Some of them are at the same place, and the rest are a millionth apart.
 type Crowd = List<(u8, i8)> where it.size > 0

@@ -1,31 +1,28 @@
-import ./samples { Sample }
+import ./samples { Sample, made_from, two_wells }
 import ./type_curve { Place, ln_zero }
 
-// Two wells, each read at ten times, with drawdowns of a tenth of W.
-fn made_from(shape: Shape) -> List<Sample> {
-  places = List.filled_by(20, k => Place { ln_r: F64(k / 10), ln_t: F64(k % 10) })
-  values = shape.curve(places).values
-  List.filled_by(20, at => Sample { place: places[at], drawdown: 0.1 * values[at] })
+fn samples_of(shape: Shape) -> List<Sample> {
+  made_from(shape, two_wells(10, apart: Place { ln_r: 1.0, ln_t: 1.0 }), amplitude: 0.1)
 }
 
 const leaky = Shape { ln_a: -1.0, ln_b: -2.0 }
 
 test "a descent finds the shape and the amplitude that the samples were made from" {
-  samples = Samples(made_from(leaky))
+  samples = Samples(samples_of(leaky))
   found = descend(samples, Shape { ln_a: each(-4.0, 1.0), ln_b: each(-5.0, -1.5) })
   expect found.shape.ln_a.is_near(-1.0, 1e-12) and found.shape.ln_b.is_near(-2.0, 1e-12)
   expect found.amplitude.is_near(0.1, 1e-13) and found.sum < 1e-28
 }
 
 test "a Theis curve stays one, and so does steady drawdown" {
-  theis = descend(Samples(made_from(Shape { ..leaky, ln_b: ln_zero })), Shape {
+  theis = descend(Samples(samples_of(Shape { ..leaky, ln_b: ln_zero })), Shape {
     ln_a: 2.0,
     ln_b: ln_zero,
   })
 
   expect theis.shape.ln_a.is_near(-1.0, 1e-12) and theis.shape.ln_b == ln_zero
 
-  steady = descend(Samples(made_from(Shape { ..leaky, ln_a: ln_zero })), Shape {
+  steady = descend(Samples(samples_of(Shape { ..leaky, ln_a: ln_zero })), Shape {
     ln_a: ln_zero,
     ln_b: 0.0,
   })
@@ -34,7 +31,7 @@ test "a Theis curve stays one, and so does steady drawdown" {
 }
 
 test "a descent on scattered samples ends with no gain left" {
-  var all = made_from(leaky)
+  var all = samples_of(leaky)
   for at, edit sample in all { sample.drawdown += 0.01 * F64(at * at).sin() }
   samples = Samples(all)
   expect gain_left(samples, samples.evaluate(leaky)) > 1e-6
@@ -42,7 +39,7 @@ test "a descent on scattered samples ends with no gain left" {
 }
 
 test "the amplitude is never negative, and a curve that's 0 everywhere fits nothing" {
-  rising = Samples(made_from(leaky).map(sample => Sample { ..sample, drawdown: -0.5 }))
+  rising = Samples(samples_of(leaky).map(sample => Sample { ..sample, drawdown: -0.5 }))
   expect descend(rising, leaky) == Trial { shape: leaky, amplitude: 0.0, sum: 5.0 }
 
   beyond = Shape { ..leaky, ln_a: 20.0 }
@@ -57,8 +54,7 @@ test "a descent follows a narrow valley that bends, all the way" {
     ln_t: t.ln(),
   })
 
-  values = Shape { ln_a: -1.53, ln_b: 0.4 }.curve(places).values
-  samples = Samples(List.filled_by(4, at => Sample { place: places[at], drawdown: values[at] }))
+  samples = Samples(made_from(Shape { ln_a: -1.53, ln_b: 0.4 }, places, amplitude: 1.0))
   end = descend(samples, Shape { ln_a: -2.0, ln_b: each(0.45, -1.0) })
   expect end.sum < 1e-20 and gain_left(samples, samples.evaluate(end.shape)) < 1e-28
 }

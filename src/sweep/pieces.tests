@@ -35,7 +35,7 @@ test "a checksum notices a changed byte, and lines that have changed places" (at
   expect checksum(swapped.join("")) != checksum(text)
 }
 
-// Fletcher's checksum, which was used before, missed some of these.
+// A checksum that's made of running sums can miss a swap at some of these distances.
 test "a checksum notices lines that have changed places, however far apart they are" {
   lines = List.filled_by(1024, k => "{(0.1 + F64(k) * 1e-5).to_fixed(7)} 0.125\n")
   text = lines.join("").into_bytes()
