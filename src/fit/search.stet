@@ -2,11 +2,11 @@
 // can tell apart, one b at a time, and descends from each dip at each b. To those ends it adds
 // the best shapes that lean on the cut-off at 512.
 import parallel
-import ../well_function/grid { axis_end }
 import ./bins
 import ./cut_off
 import ./descent
 import ./samples { Sample, Samples, Trial }
+import ./scan_grid
 import ./type_curve { Place, Shape, ln_zero }
 
 // Where the search ended for each kind of fit, with the least sum first.
@@ -38,13 +38,14 @@ fn with_shapes(samples: Samples, ends: [Trial], shapes: [Shape]) -> List<Trial> 
 
 fn scan(samples: Samples, cut_ln_bs: [F64]) -> Found {
   places = samples.places
-  steady = descend_from_dips(samples, b_ticks(places, farthest).map(ln_b => steady_shape(ln_b)))
-  theis = descend_from_dips(samples, shapes_at_b(places, ln_zero))
+  steady = descend_from_dips(samples, scan_grid.steady_shapes(places))
+  theis = descend_from_dips(samples, scan_grid.shapes_at_b(places, ln_zero))
 
   // A curve that's nearly steady has a narrow dip, which may lie between the usual values of b.
-  ln_bs = b_ticks(places, farthest_leaky) + [steady[0].shape.ln_b] + cut_ln_bs
-  leaky =
-    parallel.map(ln_bs, ln_b => descend_from_dips(samples, shapes_at_b(places, ln_b))).flatten()
+  ln_bs = scan_grid.leaky_ln_bs(places) + [steady[0].shape.ln_b] + cut_ln_bs
+  leaky = parallel
+    .map(ln_bs, ln_b => descend_from_dips(samples, scan_grid.shapes_at_b(places, ln_b)))
+    .flatten()
   Found { steady, theis, leaky: best_first(leaky) }
 }
 
@@ -90,26 +91,13 @@ fn distinct_starts(ends: [Trial]) -> List<Shape> {
 
 // The last reading's v is 0.01.
 fn barely_leaky(theis: Shape, places: [Place]) -> Shape {
-  Shape { ..theis, ln_b: (theis.ln_a + F64(0.04).ln() + least(places, place => -place.ln_t)) / 2.0 }
+  Shape { ..theis, ln_b: scan_grid.ln_b_at_last_v(places, theis.ln_a, 0.01) }
 }
 
 // The first reading's v is 2 more than the nearest well's r/B.
 fn barely_unsteady(steady: Shape, places: [Place]) -> Shape {
-  Shape {
-    ..steady,
-    ln_a: ln_a_at_first_v(places, steady.ln_b, nearest_r_over_b(places, steady.ln_b) + 2.0),
-  }
+  Shape { ..steady, ln_a: scan_grid.ln_a_near_steady(places, steady.ln_b, excess: 2.0) }
 }
-
-fn ln_a_at_first_v(places: [Place], ln_b: F64, v: F64) -> F64 {
-  2.0 * ln_b + least(places, place => place.ln_t) - (4.0 * v).ln()
-}
-
-fn nearest_r_over_b(places: [Place], ln_b: F64) -> F64 {
-  min((ln_b + least(places, place => place.ln_r)).exp(), axis_end)
-}
-
-fn steady_shape(ln_b: F64) -> Shape { Shape { ln_a: ln_zero, ln_b } }
 
 fn descend_from_dips(samples: Samples, shapes: [Shape]) -> List<Trial> {
   sums = shapes.map(shape => samples.evaluate(shape).trial.sum)
@@ -147,58 +135,3 @@ fn race_from(samples: Samples, starts: [Shape]) -> List<Trial> {
 }
 
 fn best_first(ends: [Trial]) -> List<Trial> { ends.sorted_by(trial => trial.sum) }
-
-// A scan begins just before the last drawdown is cut off to 0.
-const ln_last = axis_end.ln() - 1e-9
-
-// As ln a or ln b falls by x, the curve comes within about 1 / x of a constant drawdown. The scans
-// of one value follow it all the way, and the leaky one leaves the rest to its descents.
-const farthest = 1e15
-const farthest_leaky = 1e4
-
-const usual_step = 0.25
-
-fn b_ticks(places: [Place], length: F64) -> List<F64> {
-  top = ln_last - least(places, place => place.ln_r)
-  ticks(top, top - length, usual_step, places.map(place => -place.ln_r))
-}
-
-// The shapes with this b, from where the drawdown has barely arrived to where it's all steady.
-fn shapes_at_b(places: [Place], ln_b: F64) -> List<Shape> {
-  // At this ln a, a reading's v is 1, and leakage begins to tell.
-  leaks = places.map(place => 2.0 * ln_b + place.ln_t - F64(4).ln())
-  arrivals = places.map(place => -place.ln_lag())
-  nearest = nearest_r_over_b(places, ln_b)
-
-  top = ln_last - least(places, place => place.ln_lag())
-  all_steady = ln_a_at_first_v(places, ln_b, nearest + 20.0)
-
-  // At a large r/B, the drawdown rises within about 1 / sqrt(r/B) of ln t.
-  step = min(usual_step, 0.6 / nearest.sqrt())
-  ticks(top, max(all_steady, top - farthest), step, arrivals + leaks)
-    .map(ln_a => Shape { ln_a, ln_b })
-}
-
-// A mark is where a reading's u, v or r/B is 1, and W only turns within this far of one.
-const turning_width = 7.0
-
-// The numbers from `top` down to `bottom`. They're `step` apart near a mark, and spread out
-// geometrically away from them all.
-fn ticks(top: F64, bottom: F64, step: F64, marks: [F64]) -> List<F64> {
-  var found: List<F64> = [top], at = top
-  while at > bottom {
-    distance = least(marks, mark => (mark - at).abs())
-
-    // Far enough out, a double can't take so short a step.
-    at = max(at - max(max(step, (distance - turning_width) / 3.0), 1e-12 * at.abs()), bottom)
-    found.push(at)
-  }
-
-  found
-}
-
-fn least<T>(items: [T], measure: fn(T) -> F64) -> F64 {
-  var found = F64.infinity()
-  for item in items { found = min(found, measure(item)) }
-  found
-}

@@ -7,6 +7,8 @@ fn samples_of(shape: Shape) -> List<Sample> {
   made_from(shape, places, amplitude: 1.0 / peak)
 }
 
+fn steady_shape(ln_b: F64) -> Shape { Shape { ln_a: ln_zero, ln_b } }
+
 test "the search finds a leaky shape in any part of the domain" {
   (ln_a, ln_b) =
     each((-1.0, -2.0), (-20.0, -10.0), (4.0, 3.0), (6.5, -1.0), (-3.0, 0.0), (-900.0, -451.0))
@@ -24,17 +26,6 @@ test "the search finds a Theis curve, and steady drawdown" {
 test "a constant drawdown is reached, though it's only a limit" {
   found = search(samples_of(steady_shape(0.0)).map(sample => Sample { ..sample, drawdown: 1.0 }))
   expect found.steady[0].sum < 1e-26 and found.theis[0].sum < 1e-26
-}
-
-test "ticks are close around every mark, and few between them" {
-  marks = [0.0, -1000.0]
-  found = ticks(5.0, -1e15, 0.25, marks)
-  expect found.size < 300 and found.last() == -1e15
-  for at in 1..found.size {
-    if marks.any(mark => (found[at] - mark).abs() < turning_width) {
-      expect found[at - 1] - found[at] < 0.2501
-    }
-  }
 }
 
 test "a scan of bins leads to the same least sums as a scan of every sample" {
