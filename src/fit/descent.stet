@@ -1,6 +1,8 @@
 // Goes downhill from one shape to the nearest least sum, by Gauss-Newton steps in a trust region.
 // The amplitude is solved for at each shape, so only ln a and ln b are stepped.
 import math { dot }
+import parallel
+import ./candidates { best_first }
 import ./columns
 import ./samples { Evaluation, Samples, Trial }
 import ./type_curve { Shape, ln_zero }
@@ -11,6 +13,15 @@ pub fn descend(samples: Samples, start: Shape, steps: Size = most_steps) -> Tria
   if start.ln_a != ln_zero { here = walk(samples, here, steps, moves_b: false) }
   if start.ln_b != ln_zero { here = walk(samples, here, steps, moves_b: true) }
   here.trial
+}
+
+// Returns where the descents end, with the least sum first.
+pub fn descend_from_each(
+  samples: Samples,
+  starts: [Shape],
+  steps: Size = most_steps,
+) -> List<Trial> {
+  best_first(parallel.map(starts, start => descend(samples, start, steps)))
 }
 
 // How much a full step from here should take off the sum. At a least sum, it's next to nothing.

@@ -1,10 +1,11 @@
 // Fits an aquifer to a pumping test, or says why the readings don't determine one.
 import math { pi }
+import ./candidates { Ranked }
 import ./columns
 import ./descent
 import ./readings { Reading }
 import ./samples { Evaluation, Sample, Samples, Trial }
-import ./search { Ends }
+import ./search
 import ./type_curve { Place, Shape, ln_zero }
 
 // Values are kept as logarithms, since in some units they're outside the range of a double.
@@ -185,7 +186,7 @@ const level = 1e-4
 const tie = 1e-6
 
 // Is there a second fit with the same sum, outside the first one's errors?
-fn has_tie(ends: Ends, variance: F64, errors: [F64]) -> Bool {
+fn has_tie(ends: Ranked, variance: F64, errors: [F64]) -> Bool {
   (best, in_ln_a, in_ln_b) = (ends[0], errors[0] + errors[1], errors.get(2) else 0.0)
   ends.any(
     other => other.sum - best.sum <= tie * variance
