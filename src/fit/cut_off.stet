@@ -3,8 +3,28 @@
 // Where samples are too close together for the steepest curve to tell apart, the cut-off still can.
 // The sum jumps as it passes each of them, so no descent finds the best place for it.
 import ../well_function/grid { axis_end }
-import ./samples { Sample }
+import ./candidates { Candidates, best_first }
+import ./samples { Sample, Samples }
 import ./type_curve { Shape, ln_zero }
+
+// The best cut for each kind of curve. There's a leaky one for each of several wells.
+pub data Cuts { steady: Shape, theis: Shape, leaky: List<Shape> }
+
+pub fn best_cuts(all: [Sample]) -> Cuts {
+  Cuts {
+    steady: steady(all),
+    theis: at_b(all, ln_zero),
+    leaky: ln_bs_beyond_wells(all).map(ln_b => at_b(all, ln_b)),
+  }
+}
+
+pub fn Cuts.tried_on(self, samples: Samples) -> Candidates {
+  Candidates {
+    steady: [samples.evaluate(@steady).trial],
+    theis: [samples.evaluate(@theis).trial],
+    leaky: best_first(@leaky.map(shape => samples.evaluate(shape).trial)),
+  }
+}
 
 // Further than this from the first sample, the steepest curve has all but died away by itself.
 const steepest_span = 0.02
@@ -13,21 +33,24 @@ const steepest_span = 0.02
 const least_gap = 1e-11
 
 // Steady drawdown, cut off just beyond one of the nearest wells.
-pub fn steady(all: [Sample]) -> Shape {
+fn steady(all: [Sample]) -> Shape {
   best_cut(all, sample => sample.place.ln_r, ln_b => Shape { ln_a: ln_zero, ln_b })
 }
 
 // A shape with this b, cut off just beyond one of the least lags among the wells that it reaches.
-pub fn at_b(all: [Sample], ln_b: F64) -> Shape {
+fn at_b(all: [Sample], ln_b: F64) -> Shape {
   reached = all.filter(sample => ln_b + sample.place.ln_r < axis_end.ln())
   best_cut(reached, sample => sample.place.ln_lag(), ln_a => Shape { ln_a, ln_b })
 }
 
+// This is a budget for time. Each well costs a pass over all the samples and one more b to scan,
+// and every reading could be a well of its own. The higher a well ends, the more its cut can take
+// off the sum, so the lowest are the ones to leave out.
 const most_wells = 16
 
 // The values of ln b that cut off all beyond a well whose log ends in the lead, so that a leaky
 // curve can give that end a drawdown to itself. The wells that end highest come first.
-pub fn ln_bs_beyond_wells(all: [Sample]) -> List<F64> {
+fn ln_bs_beyond_wells(all: [Sample]) -> List<F64> {
   behind = samples.behind_the_lead(all)
   var ends = List<Sample>(), found = List<F64>()
   for at, sample in all {
@@ -51,14 +74,12 @@ fn best_cut(all: [Sample], position: fn(Sample) -> F64, shape_at: fn(F64) -> Sha
   near = all
     .filter(sample => position(sample) <= first + steepest_span)
     .sorted_by(sample => position(sample))
-  values =
-    shape_at(just_beyond(first + steepest_span)).curve(near.map(sample => sample.place)).values
+  curve = shape_at(just_beyond(first + steepest_span)).curve(near.map(sample => sample.place))
+  peak = curve.peak()
 
-  // W may be as small as 1e-281, so it's scaled before it's squared.
-  peak = max(values.max() else 0.0, F64.smallest_normal())
   var overlap = 0.0, squares = 0.0, best_gain = 0.0, best = first
   for at, sample in near {
-    value = sample.weight * values[at] / peak
+    value = sample.weight * curve.values[at] / peak
     overlap += value * sample.weight * sample.drawdown
     squares += value * value
     is_gap = near.get(at + 1).map(next => position(next) - position(sample) > least_gap) else true

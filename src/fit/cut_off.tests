@@ -1,4 +1,4 @@
-import ./samples { Samples, sample_at }
+import ./samples { sample_at }
 
 // Some of them are at the same place, and the rest are a millionth apart.
 type Crowd = List<(u8, i8)> where it.size > 0

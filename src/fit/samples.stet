@@ -43,9 +43,7 @@ pub data Evaluation { trial: Trial, curve: Curve, fitted: List<F64>, residuals: 
 
 pub fn Samples.evaluate(self, shape: Shape) -> Evaluation {
   curve = shape.curve(@places)
-
-  // W may be as small as 1e-281, so it's scaled before it's squared.
-  peak = max(curve.values.max() else 0.0, F64.smallest_normal())
+  peak = curve.peak()
   var fitted = @weighted(curve.values, 1.0 / peak)
   overlap = dot(fitted, @drawdowns)
   height = if overlap > 0.0 { overlap / dot(fitted, fitted) } else { 0.0 }

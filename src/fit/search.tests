@@ -1,5 +1,5 @@
 import ./samples { made_from, two_wells }
-import ./type_curve { Place }
+import ./type_curve { Place, Shape, ln_zero }
 
 // The largest drawdown is 1.
 fn samples_of(shape: Shape) -> List<Sample> {

@@ -88,6 +88,9 @@ simd fn Shape.locate_all(self, places: [Place]) -> List<Lifted> {
   located
 }
 
+// W may be as small as 1e-281, so divide it by this before squaring it. It's never 0.
+pub fn Curve.peak(self) -> F64 { max(@values.max() else 0.0, F64.smallest_normal()) }
+
 // The slope of W by ln a, at each place.
 pub simd fn Curve.slopes_by_a(self) -> List<F64> {
   var slopes = List.filled(@located.size, 0.0)
