@@ -102,7 +102,7 @@ test "no aquifer gives readings that are taken for another's" (setting: Setting)
   set_time_limit(120s)
   (aquifer, readings) = (setting.aquifer(), setting.readings())
   found = fit(rate, readings) catch _ { return }
-  if found.leakage_factor is not none or setting.leakage == 0 {
+  if found.parameters.leakage_factor is not none or setting.leakage == 0 {
     expect gives_back(found, aquifer, 0.01)
   } else {
     // Its leakage can't be told from none.
@@ -116,7 +116,7 @@ test "no aquifer of its kind fits scattered readings better" (setting: Setting, 
   readings = scattered(exact, largest(exact) * 0.2 / F64(2).powi(noise))
   found = fit(rate, readings) catch _ { return }
   reported = aquifer_of(found)
-  made = if found.leakage_factor is none {
+  made = if found.parameters.leakage_factor is none {
     Aquifer { ..setting.aquifer(), b: reported.b }
   } else {
     setting.aquifer()
@@ -130,7 +130,7 @@ test "no aquifer of its kind fits a long log better, whatever its spike" (log: S
   set_time_limit(120s)
   readings = log.readings()
   found = fit(rate, readings) catch _ { return }
-  least = least_among(readings, log.latecomers(leaks: found.leakage_factor is not none))
+  least = least_among(readings, log.latecomers(leaks: found.parameters.leakage_factor is not none))
   expect aquifer_of(found).sum(rate, readings) <= least * (1.0 + 1e-9)
 }
 

@@ -12,16 +12,16 @@ pub fn remove_multiple(edit column: [F64], other: [F64]) -> F64 {
   multiple
 }
 
-// The squared length of the part of one column that the others can't account for. If they're the
-// columns of J, it's the reciprocal of that column's entry on the diagonal of the inverse of J'J.
-pub fn own_square(all: [List<F64>], own: Size) -> F64 {
-  var left = copy all
-  left.swap(own, all.size - 1)
+// The squared length of the part of a column that the others can't account for. If together they're
+// the columns of J, it's the reciprocal of this one's entry on the diagonal of the inverse of J'J.
+pub fn own_square(own: [F64], others: [List<F64>]) -> F64 {
+  var left = copy others
+  left.push(copy own)
   for at in 1..left.size {
     for earlier in 0..at {
       left.edit_two(earlier, at, (other, column) => { _ = remove_multiple(edit column, other) })
     }
   }
 
-  dot(left[all.size - 1], left[all.size - 1])
+  dot(left[others.size], left[others.size])
 }

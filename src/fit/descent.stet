@@ -11,7 +11,7 @@ import ./type_curve { Shape, ln_zero }
 pub fn descend(samples: Samples, start: Shape, steps: Size = most_steps) -> Trial {
   var here = samples.evaluate(start)
   if start.ln_a != ln_zero { here = walk(samples, here, steps, moves_b: false) }
-  if start.ln_b != ln_zero { here = walk(samples, here, steps, moves_b: true) }
+  if start.leaks() { here = walk(samples, here, steps, moves_b: true) }
   here.trial
 }
 

@@ -1,25 +1,21 @@
 // Fits an aquifer to a pumping test, or says why the readings don't determine one.
 import math { pi }
-import ./candidates { Ranked }
-import ./columns
+import ./candidates { Candidates, Ranked }
 import ./descent
+import ./parameters { Parameters }
 import ./readings { Reading }
-import ./samples { Evaluation, Sample, Samples, Trial }
+import ./samples { Sample, Samples, Trial }
 import ./search
 import ./type_curve { Place, Shape, ln_zero }
 
 // Values are kept as logarithms, since in some units they're outside the range of a double.
 pub data Fit {
   count: Size,
-  transmissivity: Estimate,
-  storativity: Estimate,
-  leakage_factor: Estimate?,  // A Theis fit has none.
+  parameters: Parameters,
   ln_rms: F64,
   shape: Shape,
   ln_amplitude: F64,  // Of Q / 4 pi T
 }
-
-pub data Estimate { ln_value: F64, relative_error: F64 }
 
 pub table NotDetermined | why: LogLine {
   too_few               | "there are fewer than 4 readings"
@@ -52,10 +48,10 @@ spec fn drawdowns_shown(readings: [Reading]) -> Int {
 
 spec fn is_determined(found: Fit) -> Bool {
   found.count >= 4
-    and found.transmissivity.relative_error <= 1.0
-    and found.storativity.relative_error <= 1.0
-    and (found.leakage_factor is none
-      or (found.leakage_factor is some(b) and b.relative_error <= 1.0))
+    and found.parameters.transmissivity.relative_error <= 1.0
+    and found.parameters.storativity.relative_error <= 1.0
+    and (found.parameters.leakage_factor is none
+      or (found.parameters.leakage_factor is some(b) and b.relative_error <= 1.0))
 }
 
 // The order of the readings changes neither whether there's a fit, nor any bit of it.
@@ -87,29 +83,24 @@ fn fit_sorted(rate: F64, readings: [Reading]) -> Fit {
   if shown < 4 { fail NotDetermined.too_few_drawdowns }
 
   test = Scaled(readings)
-  found = search.search(test.pumped)
-  is_theis = choose(test, found.steady[0].sum, found.theis[0].sum, found.leaky[0].sum) == :theis
-  ends = if is_theis { found.theis } else { found.leaky }
-  Trial { shape, amplitude, sum } = ends[0]
-  variance = test.variance(sum, if is_theis { 2 } else { 3 })
-
+  ranked = choose(test, search.search(test.pumped))
   samples = Samples(test.pumped)
-  best = samples.evaluate(shape)
-  errors = relative_errors(samples, best, variance, is_theis)
-  if not errors.all(error => error <= 1.0) { fail NotDetermined.uncertain }
-
-  // A descent that ends on a slope was stopped by the cut-off at 512, which no fit can reach.
-  if not (descent.gain_left(samples, best) <= level * variance) { fail NotDetermined.no_best }
-  if has_tie(ends, variance, errors) { fail NotDetermined.no_best }
+  best = samples.evaluate(ranked[0].shape)
+  Trial { shape, amplitude, sum } = best.trial
+  variance = test.variance(sum, if shape.leaks() { 3 } else { 2 })
 
   ln_amplitude = amplitude.ln() + test.unit.ln()
   ln_t = rate.ln() - (4.0 * pi).ln() - ln_amplitude
+  estimated = parameters.estimate(samples, best, ln_t, variance)
+  if not estimated.are_certain() { fail NotDetermined.uncertain }
+
+  // A descent that ends on a slope was stopped by the cut-off at 512, which no fit can reach.
+  if not (descent.gain_left(samples, best) <= level * variance) { fail NotDetermined.no_best }
+  if has_tie(ranked, variance, estimated) { fail NotDetermined.no_best }
+
   Fit {
     count: readings.size,
-    transmissivity: Estimate { ln_value: ln_t, relative_error: errors[0] },
-    storativity: Estimate { ln_value: F64(4).ln() + ln_t + shape.ln_a, relative_error: errors[1] },
-    leakage_factor: errors.get(2)
-      .map(error => Estimate { ln_value: -shape.ln_b, relative_error: error }),
+    parameters: estimated,
     ln_rms: ((sum + test.unpumped_sum) / F64(readings.size)).ln() / 2.0 + test.unit.ln(),
     shape,
     ln_amplitude,
@@ -156,26 +147,15 @@ fn Scaled.variance(self, pumped_sum: F64, values_fitted: Int) -> F64 {
   max((pumped_sum + @unpumped_sum) / F64(@count - values_fitted), least_variance)
 }
 
-type Kind = theis | leaky
+// Returns the candidates of the simplest kind that's as good as the leaky one.
+fn choose(test: Scaled, found: Candidates) -> Ranked {
+  (steady, theis, leaky) = (found.steady[0].sum, found.theis[0].sum, found.leaky[0].sum)
 
-// Takes the least sum that was found for each kind.
-fn choose(test: Scaled, steady: F64, theis: F64, leaky: F64) -> Kind {
   // The simpler curves are limits of the leaky one, so its least sum is never above theirs.
   least = min(leaky, min(steady, theis))
   allowance = 4.0 * test.variance(least, 3)
   if steady - least <= allowance { fail NotDetermined.steady }
-  if theis - least <= allowance { :theis } else { :leaky }
-}
-
-// The standard errors of ln T, ln S and any ln B, which are those of T, S and B over their values.
-// One that's undefined is infinite.
-fn relative_errors(samples: Samples, best: Evaluation, variance: F64, is_theis: Bool) -> List<F64> {
-  // The amplitude goes as 1 / T, a as S / T, and b as 1 / B. A column's sign makes no difference.
-  (by_a, by_b) = samples.slopes(best, moves_b: not is_theis)
-  var slopes: List<List<F64>> = [List.filled_by(by_a.size, at => best.fitted[at] + by_a[at]), by_a]
-  if by_b is some(column) { slopes.push(column) }
-
-  List.filled_by(slopes.size, at => (variance / columns.own_square(slopes, at)).sqrt())
+  if theis - least <= allowance { found.theis } else { found.leaky }
 }
 
 // A fit with this much of the variance left to gain is within 0.01 of a standard error of the
@@ -186,10 +166,9 @@ const level = 1e-4
 const tie = 1e-6
 
 // Is there a second fit with the same sum, outside the first one's errors?
-fn has_tie(ends: Ranked, variance: F64, errors: [F64]) -> Bool {
-  (best, in_ln_a, in_ln_b) = (ends[0], errors[0] + errors[1], errors.get(2) else 0.0)
-  ends.any(
-    other => other.sum - best.sum <= tie * variance
-      and other.shape.is_apart(best.shape, in_ln_a, in_ln_b)
-  )
+fn has_tie(ranked: Ranked, variance: F64, estimated: Parameters) -> Bool {
+  best = ranked[0]
+  ranked.any(other => {
+    other.sum - best.sum <= tie * variance and estimated.tell_apart(other.shape, best.shape)
+  })
 }

@@ -1,5 +1,6 @@
 import random
 import ./aquifers { Aquifer, scattered, times }
+import ./parameters { Estimate }
 
 pub const rate = 760.0
 pub const sand = Aquifer { t: 1700.0, s: 1.8e-3, b: 750.0 }
@@ -10,18 +11,18 @@ fn two_wells(aquifer: Aquifer) -> List<Reading> {
 }
 
 pub fn aquifer_of(found: Fit) -> Aquifer {
-  b = found.leakage_factor?.ln_value else F64.infinity()
+  b = found.parameters.leakage_factor?.ln_value else F64.infinity()
   Aquifer {
-    t: found.transmissivity.ln_value.exp(),
-    s: found.storativity.ln_value.exp(),
+    t: found.parameters.transmissivity.ln_value.exp(),
+    s: found.parameters.storativity.ln_value.exp(),
     b: b.exp(),
   }
 }
 
 pub fn gives_back(found: Fit, aquifer: Aquifer, errors: F64) -> Bool {
-  found.transmissivity.holds(aquifer.t, errors)
-    and found.storativity.holds(aquifer.s, errors)
-    and (found.leakage_factor.map(it => it.holds(aquifer.b, errors))
+  found.parameters.transmissivity.holds(aquifer.t, errors)
+    and found.parameters.storativity.holds(aquifer.s, errors)
+    and (found.parameters.leakage_factor.map(it => it.holds(aquifer.b, errors))
       else (aquifer.b == F64.infinity()))
 }
 
@@ -33,6 +34,17 @@ fn Estimate.holds(self, value: F64, errors: F64) -> Bool {
 fn Estimate.is_like(self, other: Estimate, ln_unit: F64) -> Bool {
   @ln_value.is_near(other.ln_value + ln_unit, 1e-7)
     and @relative_error.is_near(other.relative_error, 1e-7)
+}
+
+// Is the leaky curve chosen over the Theis one, if each kind's best has this sum?
+fn chooses_leaky(test: Scaled, steady: F64, theis: F64, leaky: F64) -> Bool {
+  found = Candidates {
+    steady: [Trial { shape: Shape { ln_a: ln_zero, ln_b: 0.0 }, amplitude: 1.0, sum: steady }],
+    theis: [Trial { shape: Shape { ln_a: 0.0, ln_b: ln_zero }, amplitude: 1.0, sum: theis }],
+    leaky: [Trial { shape: Shape { ln_a: 0.0, ln_b: 0.0 }, amplitude: 1.0, sum: leaky }],
+  }
+
+  choose(test, found)[0].shape.leaks()
 }
 
 test "exact readings give back their aquifer, with B only if it leaks" {
@@ -54,13 +66,13 @@ test "a long test, which is scanned in bins, gives back its aquifer in any order
 test "a simpler fit is as good up to four leaky variances, and no further" {
   // The leaky variance is (3 + 1) / (7 - 3).
   test = Scaled { count: 7, unit: 1.0, pumped: [], unpumped_sum: 1.0 }
-  expect choose(test, 7.0, 3.0, 3.0) fails :steady
-  expect choose(test, 7.001, 7.0, 3.0) == :theis
-  expect choose(test, 7.001, 7.001, 3.0) == :leaky
+  expect chooses_leaky(test, 7.0, 3.0, 3.0) fails :steady
+  expect not chooses_leaky(test, 7.001, 7.0, 3.0)
+  expect chooses_leaky(test, 7.001, 7.001, 3.0)
 
   exact = Scaled { ..test, unpumped_sum: 0.0 }
-  expect choose(exact, 1.0, 3.99e-12, 0.0) == :theis
-  expect choose(exact, 1.0, 4.01e-12, 0.0) == :leaky
+  expect not chooses_leaky(exact, 1.0, 3.99e-12, 0.0)
+  expect chooses_leaky(exact, 1.0, 4.01e-12, 0.0)
 }
 
 test "every reading counts once in the rms, even if it's repeated or at t = 0" {
@@ -87,12 +99,15 @@ test "the fit is the same in any consistent units" {
   })
 
   (usual, found) = (fit(rate, readings), fit(rate * meter / day * meter * meter, converted))
-  expect found.transmissivity.is_like(usual.transmissivity, 2.0 * meter.ln() - day.ln())
-  expect found.storativity.is_like(usual.storativity, 0.0)
+  expect found.parameters.transmissivity.is_like(
+    usual.parameters.transmissivity,
+    2.0 * meter.ln() - day.ln(),
+  )
+  expect found.parameters.storativity.is_like(usual.parameters.storativity, 0.0)
   expect found.ln_rms.is_near(usual.ln_rms + meter.ln(), 1e-9)
-  match (found.leakage_factor, usual.leakage_factor) {
+  match (found.parameters.leakage_factor, usual.parameters.leakage_factor) {
     (some(b), some(usual_b)) => expect b.is_like(usual_b, meter.ln())
-    else => expect found.leakage_factor == usual.leakage_factor
+    else => expect found.parameters.leakage_factor == usual.parameters.leakage_factor
   }
 }
 

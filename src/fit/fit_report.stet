@@ -1,16 +1,17 @@
 // Lays out a fit.
-import ./fit { Estimate, Fit }
+import ./fit { Fit }
 import ./four_digits
+import ./parameters { Estimate, Parameters }
 import ./readings { Reading }
 
 pub fn summary(found: Fit) -> Text {
-  leakage_factor = found.leakage_factor
+  Parameters { transmissivity, storativity, leakage_factor } = found.parameters
   resistance =
-    leakage_factor.map(b => four_digits.from_ln(2.0 * b.ln_value - found.transmissivity.ln_value))
+    leakage_factor.map(b => four_digits.from_ln(2.0 * b.ln_value - transmissivity.ln_value))
   """
     readings {found.count}
-    T {with_error(found.transmissivity)}
-    S {with_error(found.storativity)}
+    T {with_error(transmissivity)}
+    S {with_error(storativity)}
     B {leakage_factor.map(b => with_error(b)) else "none"}
     c {resistance else "none"}
     rms {four_digits.from_ln(found.ln_rms)}

@@ -16,7 +16,7 @@ pub fn search(all: [Sample], most_scanned: bins.Most = 256) -> Candidates {
 
   (samples, cuts) = (Samples(all), cut_off.best_cuts(all))
   is_long = all.size > most_scanned
-  scanned = if is_long { Samples(bins.condense(all, most_scanned)) } else { samples }
+  scanned = if is_long { Samples(bins.condense(all, most_scanned)) } else { copy samples }
   (steady, theis) = (scan.steady(scanned), scan.theis(scanned))
 
   // A narrow dip may lie between the grid's values of b, if its curve is nearly steady or is cut

@@ -19,6 +19,8 @@ pub data Shape { ln_a: F64, ln_b: F64 }
 // For `ln_a` this gives steady drawdown, and for `ln_b` the Theis curve. It can't be both.
 pub const ln_zero = -F64.infinity()
 
+pub fn Shape.leaks(self) -> Bool { @ln_b != ln_zero }
+
 // Do they differ by more than these margins? Two shapes at the same limit don't differ in it.
 pub fn Shape.is_apart(self, other: Shape, in_ln_a: F64, in_ln_b: F64) -> Bool {
   (@ln_a - other.ln_a).abs() > in_ln_a or (@ln_b - other.ln_b).abs() > in_ln_b
