@@ -4,7 +4,7 @@ import ./candidates { Candidates, Ranked }
 import ./descent
 import ./parameters { Parameters }
 import ./readings { Reading }
-import ./samples { Sample, Samples, Trial }
+import ./samples { Evaluation, Sample, Samples, Trial }
 import ./search
 import ./type_curve { Place, Shape, ln_zero }
 
@@ -15,6 +15,12 @@ pub data Fit {
   ln_rms: F64,
   shape: Shape,
   ln_amplitude: F64,  // Of Q / 4 pi T
+}
+
+// The logarithm of the fitted drawdown at a reading.
+pub fn Fit.ln_drawdown(self, reading: Reading) -> F64 {
+  if reading.time == 0.0 { return ln_zero }
+  @ln_amplitude + @shape.value(place_of(reading)).ln()
 }
 
 pub table NotDetermined | why: LogLine {
@@ -77,40 +83,19 @@ fn sort_key(reading: Reading) -> (u64, u64, u64) {
 fn fit_sorted(rate: F64, readings: [Reading]) -> Fit {
   claim if succeeds { result.count == readings.size and is_determined(result) }
 
+  refuse_if_thin(readings)
+  test = Scaled(readings)
+  chosen = Chosen(test, choose(test, search.search(test.pumped)))
+  found = chosen.in_units(rate, test)
+  chosen.refuse_if_doubtful(found.parameters)
+  found
+}
+
+fn refuse_if_thin(readings: [Reading]) {
   if readings.size < 4 { fail NotDetermined.too_few }
   shown = readings.count(reading => reading.time > 0.0 and reading.drawdown > 0.0)
   if shown == 0 { fail NotDetermined.no_drawdown }
   if shown < 4 { fail NotDetermined.too_few_drawdowns }
-
-  test = Scaled(readings)
-  ranked = choose(test, search.search(test.pumped))
-  samples = Samples(test.pumped)
-  best = samples.evaluate(ranked[0].shape)
-  Trial { shape, amplitude, sum } = best.trial
-  variance = test.variance(sum, if shape.leaks() { 3 } else { 2 })
-
-  ln_amplitude = amplitude.ln() + test.unit.ln()
-  ln_t = rate.ln() - (4.0 * pi).ln() - ln_amplitude
-  estimated = parameters.estimate(samples, best, ln_t, variance)
-  if not estimated.are_certain() { fail NotDetermined.uncertain }
-
-  // A descent that ends on a slope was stopped by the cut-off at 512, which no fit can reach.
-  if not (descent.gain_left(samples, best) <= level * variance) { fail NotDetermined.no_best }
-  if has_tie(ranked, variance, estimated) { fail NotDetermined.no_best }
-
-  Fit {
-    count: readings.size,
-    parameters: estimated,
-    ln_rms: ((sum + test.unpumped_sum) / F64(readings.size)).ln() / 2.0 + test.unit.ln(),
-    shape,
-    ln_amplitude,
-  }
-}
-
-// The logarithm of the fitted drawdown at a reading.
-pub fn Fit.ln_drawdown(self, reading: Reading) -> F64 {
-  if reading.time == 0.0 { return ln_zero }
-  @ln_amplitude + @shape.value(place_of(reading)).ln()
 }
 
 // The readings, with the largest |s| as the unit of drawdown. Those at t = 0 add the same to every
@@ -158,17 +143,51 @@ fn choose(test: Scaled, found: Candidates) -> Ranked {
   if theis - least <= allowance { found.theis } else { found.leaky }
 }
 
+// The candidates of the kind that was chosen, and how the best of them fits the samples.
+data Chosen { ranked: Ranked, samples: Samples, best: Evaluation, variance: F64 }
+
+fn Chosen.new(test: Scaled, take ranked: Ranked) -> Chosen {
+  (samples, shape) = (Samples(test.pumped), ranked[0].shape)
+  best = samples.evaluate(shape)
+  variance = test.variance(best.trial.sum, values_fitted: if shape.leaks() { 3 } else { 2 })
+  Chosen { ranked, samples, best, variance }
+}
+
+// The fit, in the units that the readings were given in.
+fn Chosen.in_units(self, rate: F64, test: Scaled) -> Fit {
+  Trial { shape, amplitude, sum } = @best.trial
+  ln_amplitude = amplitude.ln() + test.unit.ln()
+  ln_transmissivity = rate.ln() - (4.0 * pi).ln() - ln_amplitude
+  Fit {
+    count: test.count,
+    parameters: parameters.estimate(@samples, @best, ln_transmissivity, @variance),
+    ln_rms: ((sum + test.unpumped_sum) / F64(test.count)).ln() / 2.0 + test.unit.ln(),
+    shape,
+    ln_amplitude,
+  }
+}
+
+fn Chosen.refuse_if_doubtful(self, estimated: Parameters) {
+  if not estimated.are_certain() { fail NotDetermined.uncertain }
+  if not @is_level() or @has_tie(estimated) { fail NotDetermined.no_best }
+}
+
 // A fit with this much of the variance left to gain is within 0.01 of a standard error of the
 // least.
-const level = 1e-4
+const most_gain_left = 1e-4
+
+// A descent that ends on a slope was stopped by the cut-off at 512, which no fit can reach.
+fn Chosen.is_level(self) -> Bool {
+  descent.gain_left(@samples, @best) <= most_gain_left * @variance
+}
 
 // Sums that differ by this much of the variance are the same.
 const tie = 1e-6
 
 // Is there a second fit with the same sum, outside the first one's errors?
-fn has_tie(ranked: Ranked, variance: F64, estimated: Parameters) -> Bool {
-  best = ranked[0]
-  ranked.any(other => {
-    other.sum - best.sum <= tie * variance and estimated.tell_apart(other.shape, best.shape)
-  })
+fn Chosen.has_tie(self, estimated: Parameters) -> Bool {
+  Trial { shape, sum, .. } = @best.trial
+  @ranked.any(
+    other => other.sum - sum <= tie * @variance and estimated.tell_apart(other.shape, shape)
+  )
 }
