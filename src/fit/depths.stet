@@ -1,18 +1,6 @@
 // Turns depths to water into drawdowns, by subtracting each well's resting depth.
+import ../bad_line { BadLine }
 import ./readings { Reading, Entry }
-
-// A line that's well formed, but has no drawdown.
-pub data NoDrawdown { number: Int, reason: Reason }
-
-pub table Reason | message: LogLine {
-  missing        | "its well's resting depth is missing, as no line has this r and t = 0"
-  conflicting    | "its well already has a different resting depth"
-  too_large      | "its drawdown is too large for a double"
-}
-
-pub NoDrawdown is Shown {
-  fn text(self) -> LogLine { "line {@number}: {@reason.message}" }
-}
 
 // Is `rest` a resting depth of the well that `entry` belongs to?
 spec fn is_rest_of(rest: Entry, entry: Entry) -> Bool {
@@ -43,7 +31,7 @@ pub fn drawdowns(entries: [Entry]) -> List<Reading> {
   // The first line of a well with no resting depth is named, whatever else is wrong.
   claim every k in 0..entries.size {
     if not has_rest(entries, entries[k]) and (every j in 0..k { has_rest(entries, entries[j]) }) {
-      fails NoDrawdown { number, reason: :missing } and number == entries[k].number
+      fails BadLine { number, reason: :no_resting_depth } and number == entries[k].number
     }
   }
 
@@ -66,7 +54,7 @@ pub fn drawdowns(entries: [Entry]) -> List<Reading> {
   proof wells_are_distances()
   for entry in entries {
     if not resting.has(well_of(entry)) {
-      fail NoDrawdown { number: entry.number, reason: :missing }
+      fail BadLine { number: entry.number, reason: :no_resting_depth }
     }
   }
 
@@ -112,10 +100,13 @@ fn resting_depths(entries: [Entry]) -> Map<u64, F64> {
 fn drawdown(entry: Entry, resting_depth: F64) -> F64 {
   // If one of two resting depths were preferred, the order of the lines would change the fit.
   if entry.time == 0.0 and entry.level != resting_depth {
-    fail NoDrawdown { number: entry.number, reason: :conflicting }
+    fail BadLine { number: entry.number, reason: :other_resting_depth }
   }
 
   difference = entry.level - resting_depth
-  if not difference.is_finite() { fail NoDrawdown { number: entry.number, reason: :too_large } }
+  if not difference.is_finite() {
+    fail BadLine { number: entry.number, reason: :huge_drawdown }
+  }
+
   difference
 }

@@ -16,28 +16,28 @@ test "r and t count as numbers, however they're spelled" {
 
 test "a well has no resting depth unless a line has exactly its r, and exactly t = 0" {
   other = each("20.000000000000004 0 4", "20 5e-324 4", "")
-  expect from_text("30 0 1\n20 1 5\n10 1 5\n20 2 6\n{other}") fails NoDrawdown {
+  expect from_text("30 0 1\n20 1 5\n10 1 5\n20 2 6\n{other}") fails BadLine {
     number: 2,
-    reason: :missing,
+    reason: :no_resting_depth,
   }
 }
 
 test "a resting depth may be repeated, but two that differ are refused" {
   expect from_text("20 0 4\n20 1 5\n20 0 4.0\n30 0 0\n30 0 -0") == [0.0, 1.0, 0.0, 0.0, 0.0]
-  expect from_text("20 0 4\n20 1 5\n20 0 4\n20 0 4.001") fails NoDrawdown {
+  expect from_text("20 0 4\n20 1 5\n20 0 4\n20 0 4.001") fails BadLine {
     number: 4,
-    reason: :conflicting,
+    reason: :other_resting_depth,
   }
 }
 
 test "a drawdown that's too large for a double is refused" {
   sheet = each("20 0 -1e308\n20 1 1e308", "20 0 1e308\n20 1 -1e308")
-  expect from_text(sheet) fails NoDrawdown { number: 2, reason: :too_large }
+  expect from_text(sheet) fails BadLine { number: 2, reason: :huge_drawdown }
 }
 
 test "a missing resting depth is named before the other faults" {
   fault = each("20 0 4\n20 0 5", "20 0 -1e308\n20 1 1e308")
-  expect from_text("{fault}\n30 1 1") fails NoDrawdown { number: 3, reason: :missing }
+  expect from_text("{fault}\n30 1 1") fails BadLine { number: 3, reason: :no_resting_depth }
 }
 
 // Depths are in eighths, so that no sum is rounded.

@@ -1,4 +1,5 @@
 // Reads a pumping test from text: a line for each reading, with r, t and s.
+import ../bad_line { BadLine, has_lone_cr }
 import ../sweep/pieces
 
 // The drawdown at some distance from the pumped well, some time after pumping began.
@@ -8,20 +9,6 @@ pub data Reading { distance: F64, time: F64, drawdown: F64 }
 // A line's number, and the three numbers on it. The third is a drawdown or a depth to water.
 pub data Entry { number: Int, distance: F64, time: F64, level: F64 }
   where 0.0 < distance <= F64.max_value(), 0.0 <= time <= F64.max_value(), level.is_finite()
-
-pub data BadLine { number: Int, reason: Reason }
-
-pub table Reason    | message: LogLine {
-  not_three_numbers | "expected three finite numbers, r, t and s"
-  decimal_comma     | "this may be two numbers, one with a decimal comma, and not r, t and s"
-  lone_cr           | "expected LF or CR LF to end the line, and not CR alone"
-  distance          | "r must be above 0"
-  time              | "t must be at least 0"
-}
-
-pub BadLine is Shown {
-  fn text(self) -> LogLine { "line {@number}: {@reason.message}" }
-}
 
 // Takes each line's third number as its drawdown.
 pub fn parse(input: [u8]) -> List<Reading> {
@@ -36,8 +23,7 @@ pub fn Entry.reading(self, drawdown: F64) -> Reading {
 pub fn parse_entries(input: [u8]) -> List<Entry> {
   var entries = List<Entry>(), may_be_header = true
   for at, line in input[pieces.skip_mark(input)..].lines() {
-    // What follows such a CR was meant as another line, and a comment would swallow it.
-    if line.trim().has('\r') { fail BadLine { number: at + 1, reason: :lone_cr } }
+    if has_lone_cr(line.trim_start()) { fail BadLine { number: at + 1, reason: :lone_cr } }
 
     content = line.cut('#').0.trim()
     if content.is_empty() { continue }
@@ -60,8 +46,8 @@ fn parse_entry(content: [u8], number: Int) -> Entry {
     third.to_float(),
   ) else fail BadLine { number, reason: :not_three_numbers }
 
-  if not (distance > 0.0) { fail BadLine { number, reason: :distance } }
-  if not (time >= 0.0) { fail BadLine { number, reason: :time } }
+  if not (distance > 0.0) { fail BadLine { number, reason: :bad_distance } }
+  if not (time >= 0.0) { fail BadLine { number, reason: :bad_time } }
   Entry { number, distance, time, level }
 }
 

@@ -25,8 +25,8 @@ test "any other comma parts two numbers" {
 }
 
 test "r has to be above 0, and t at least 0" {
-  expect parse("{each("0", "-1", "1e-999")} 1 1") fails BadLine { number: 1, reason: :distance }
-  expect parse("1 -1e-9 1") fails BadLine { number: 1, reason: :time }
+  expect parse("{each("0", "-1", "1e-999")} 1 1") fails BadLine { number: 1, reason: :bad_distance }
+  expect parse("1 -1e-9 1") fails BadLine { number: 1, reason: :bad_time }
   expect parse("5e-324 0 0").size == 1
 }
 

@@ -1,23 +1,11 @@
 // Reads a sweep from text: a line for each observation, with u and then r/B.
+import ../bad_line { BadLine, has_lone_cr }
 import ../well_function/grid { Point }
 import ./decimal_syntax
 import ./lines
 import ./runs
 
 part proofs/observations
-
-pub data BadLine { number: Int, reason: Reason }
-pub type Reason = not_two_numbers | lone_cr | outside(grid.OutsideDomain)
-
-pub BadLine is Shown {
-  fn text(self) -> LogLine {
-    match @reason {
-      :not_two_numbers => "line {@number}: expected two numbers, u and r/B"
-      :lone_cr => "line {@number}: expected LF or CR LF to end the line, and not CR alone"
-      :outside(problem) => "line {@number}: {problem}"
-    }
-  }
-}
 
 const whitespace = ascii_set_where(byte => byte.is_space())
 
@@ -40,9 +28,6 @@ pub fn parse_line(line: [u8], number: Int) -> Point? {
 
   grid.point(u, r_over_b) catch problem { fail BadLine { number, reason: :outside(problem) } }
 }
-
-// What follows such a CR was meant as another line, and a comment would swallow it.
-fn has_lone_cr(ending: [u8]) -> Bool { ending.trim_end().has('\r') }
 
 // Reads all that follows u. A third field stays in the second, which then isn't a number.
 fn r_over_b_in(ending: [u8]) -> F64? {

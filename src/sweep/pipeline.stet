@@ -1,10 +1,11 @@
 // Takes a sweep from its input to standard output, a piece at a time on each core.
 import cores
 import io
+import ../bad_line { BadLine }
 import ../well_function/batching
 import ../well_function/grid { Point }
 import ./listing
-import ./observations { BadLine }
+import ./observations
 import ./packed { Packed }
 import ./pieces { Sliced, Stream }
 

@@ -1,6 +1,7 @@
 // The plain versions of what has been tuned. The tests require the same answers of both.
+import ../bad_line { BadLine }
 import ../well_function/grid { Point }
-import ./observations { BadLine, Parsed }
+import ./observations { Parsed }
 
 pub fn parse(text: [u8]) -> Parsed {
   var points = List<Point>()
