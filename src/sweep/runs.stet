@@ -2,7 +2,7 @@
 //
 // It stops at any line that it isn't sure of, good or bad, and leaves that to the plain parser.
 import masks
-import ../well_function/elementary { tabulate }
+import ../well_function/elementary { tabulate, two_to_52 }
 import ../well_function/grid { Point }
 import ../well_function/wide { Wide }
 import ./decimal_syntax
@@ -319,8 +319,6 @@ inline fn read_exponent(text: [u8]) -> (Int, Int)? {
   (if text[0] == '-' { -value } else { value }, end)
 }
 
-const two_to_52 = 4503599627370496.0
-
 // Unlike F64(n), this is vectorized.
 inline fn to_float(n: u32) -> F64 { F64.from_bits(two_to_52.bits() | u64(n)) - two_to_52 }
 
@@ -351,6 +349,9 @@ simd fn Block.convert(edit self, scanned: Count, r_over_b: F64, edit points: Lis
   count
 }
 
+// Two digits a and b are loaded as a + 256 b. Multiplying by this puts 10 a + b in the high byte.
+const digit_joiner = 10 * 256 + 1
+
 // Returns how many of the row's numbers come before the first that can't be used.
 inline fn Block.convert_row(edit self, start: Int) -> Int {
   require 0 <= start <= capacity - lanes
@@ -358,12 +359,17 @@ inline fn Block.convert_row(edit self, start: Int) -> Int {
   claim every k in start..start + result { 0.0 < @numbers[k] < 512.0 }
   claim every k in 0..start { identical(@numbers[k], old @numbers[k]) }
 
+  // Neighbors are joined into numbers of 2, 4 and then 8 digits. For the last two steps, one vector
+  // instruction multiplies pairs of i16s and adds each pair.
   var eights = [u32(0); 4 * lanes]
   for quarter in 0..4 {
     digits = @digits[width * (start + 4 * quarter)..][..4 * width]
     var twos = [i16(0); 64], fours = [i32(0); 32]
-    for k in 0..64 { twos[k] = i16((digits.load_le16(2 * k) *% 0xa01) >> 8) }
-    for k in 0..32 { fours[k] = i32(twos[2 * k]) * 100 + i32(twos[2 * k + 1]) * 1 }
+    for k in 0..64 {
+      twos[k] = i16((digits.load_le16(2 * k) *% digit_joiner) >> 8)
+    }
+
+    for k in 0..32 { fours[k] = i32(twos[2 * k]) * 100 + i32(twos[2 * k + 1]) }
     for k in 0..16 {
       eights[16 * quarter + k] =
         u32.wrap(i32(i16.wrap(fours[2 * k])) * 10_000 + i32(i16.wrap(fours[2 * k + 1])))
@@ -374,6 +380,9 @@ inline fn Block.convert_row(edit self, start: Int) -> Int {
   for lane in 0..lanes {
     invariant every k in 0..lane { identical(@numbers[start + k], least[k]) }
 
+    // The 24 digits are too many for one double, so they're summed into `high` and `low`. `lost` is
+    // all that `sum` lacks: what adding rounded off, what `first` rounded off, and the last 8
+    // digits.
     top = to_float(eights[4 * lane])
     first = top * 1e16
     second = to_float(eights[4 * lane + 1]) * 1e8
@@ -382,6 +391,9 @@ inline fn Block.convert_row(edit self, start: Int) -> Int {
     high = sum + lost
     low = lost - (high - sum)
 
+    // The true number lies within the margin of `product` plus `remainder`. If both ends of that
+    // range round to the same double, then so does the number. Otherwise it's a close call, too
+    // near halfway between two doubles.
     scale = @scales[start + lane]
     product = high * scale.high
     remainder = low.mul_add(scale.high, high.mul_add(scale.low, high.mul_add(scale.high, -product)))

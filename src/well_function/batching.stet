@@ -54,6 +54,9 @@ simd fn skip_strides(points: [Point], start: Size, branch: Branch) -> Size {
   claim every at in start..result { points[at].branch() == branch }
   claim terminates
 
+  // `Point.branch` finds a point's cells and then jumps, which is slow in vector registers. So its
+  // thresholds are restated here as plain comparisons. If they ever differ from the grid's, so that
+  // a point of another branch could be skipped, the claim above fails.
   (is_series, is_asymptotic) = (branch == :series, branch == :asymptotic)
   var end = start
   while end + stride <= points.size {

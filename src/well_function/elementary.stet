@@ -34,7 +34,7 @@ const fraction_bits = 52
 const exponent_bias = 1023
 
 // Adding this rounds a small number to an integer, which then stands in the sum's low bits.
-const two_to_52 = 4503599627370496.0
+pub const two_to_52 = 4503599627370496.0
 
 const exp_coefficients: [F64; 14] = tabulate(k => 1.0 / factorial(k))
 
