@@ -60,12 +60,23 @@ pub fn Numerals.new() -> Numerals { Numerals {} }
 const least_biased = 64
 const greatest_biased = 1041
 
-// The power of ten that scales a number with this biased exponent. The fraction is log10(2).
-inline fn places(biased: Int) -> Int { 324 - ((biased * 78913 + 103_181) >> 18) }
+// log10(2), as a fraction with 18 bits.
+const log10_2 = 78_913
+
+// The power of ten that scales a number with this biased exponent. Its neighbors are
+// 2^(biased - 1075) away, so that's -floor((biased - 1075) log10(2)). 324 is added before the shift
+// and taken off after it, so that what's shifted is never negative.
+inline fn decimal_places(biased: Int) -> Int {
+  324 - ((biased * log10_2 + ((324 << 18) - 1075 * log10_2)) >> 18)
+}
 
 // A number with any other exponent is scaled to 0, which makes it a close call.
 const scales: [Wide; 4096] = tabulate(biased => {
-  if least_biased <= biased <= greatest_biased { powers.of_ten(places(biased)) } else { Wide(0.0) }
+  if least_biased <= biased <= greatest_biased {
+    powers.of_ten(decimal_places(biased))
+  } else {
+    Wide(0.0)
+  }
 })
 
 // The scaled number is good to 1e-8.
@@ -136,7 +147,7 @@ inline fn Numerals.round(edit self, start: Int) {
       & ((rest - (unit - rounder)).abs() < 0.5 - margin)
       & (x != power_of_two)
     @leads[at] = if is_sure { lead | '0' } else { 0 }
-    @exponents[at] = 16 - places(Int(bits >> 52))
+    @exponents[at] = 16 - decimal_places(Int(bits >> 52))
   }
 }
 
@@ -195,38 +206,70 @@ inline fn Numerals.lay_out(edit self, start: Int) {
 pub inline fn Numerals.write(self, slot: Slot, edit out: [u8]) -> Length {
   require out.size == room
 
-  digits = @digits[16 * slot..][..17]
-  if @sizes[slot] != 0 {
-    out.store_le64(0, @heads[slot])
-    out[@head_sizes[slot]..][..16].copy_from(digits[..16])
-    return @sizes[slot]
-  }
+  if @sizes[slot] != 0 { return @write_laid_out(slot, edit out) }
 
   (lead, place) = (u8.wrap(@leads[slot]), @exponents[slot])
   if lead == 0 { return @spares[slot].write(edit out) }
 
+  significant = Significant(lead, place, @digits[16 * slot..][..17])
+  if -6 <= significant.exponent < 0 { return significant.write_below_one(edit out) }
+
+  significant.write_mantissa(edit out)
+  if significant.exponent >= 0 { return significant.move_point(edit out) }
+  significant.add_exponent(edit out)
+}
+
+// One that `lay_out` has dealt with is just its head and its digits.
+inline fn Numerals.write_laid_out(self, slot: Slot, edit out: [u8]) -> Length {
+  require out.size == room
+
+  out.store_le64(0, @heads[slot])
+  out[@head_sizes[slot]..][..16].copy_from(@digits[16 * slot..][..16])
+  @sizes[slot]
+}
+
+// A numeral's digits, from the first that isn't 0, which stands for 10^exponent. Only `count` of
+// the others are needed, but all 16 are copied, since that's quicker.
+data Significant { first: u8, others: [u8], count: Int, exponent: Int }
+
+// The lead stands for 10^place, and `digits` has the 16 after it and a byte of padding.
+inline fn Significant.new(lead: u8, place: Int, digits: [u8]) -> Significant {
+  require digits.size == 17
+
   used = masks.bitmask_x16(k => digits[k] != '0').bit_width()
   skipped = Int(lead == '0')
-  first = if lead == '0' { digits[0] } else { lead }
-  others = digits[skipped..][..16]
-  count = used - skipped
-  exponent = place - skipped
-  if -6 <= exponent < 0 {
-    out.store_le64(0, zeros)
-    out[1 - exponent] = first
-    out[2 - exponent..][..16].copy_from(others)
-    return 2 - exponent + count
+  Significant {
+    first: if lead == '0' { digits[0] } else { lead },
+    others: digits[skipped..][..16],
+    count: used - skipped,
+    exponent: place - skipped,
   }
+}
 
-  (out[0], out[1]) = (first, '.')
-  out[2..18].copy_from(others)
-  if exponent >= 0 {
-    for k in 1..=exponent { (out[k], out[k + 1]) = (others[k - 1], '.') }
-    return if count > exponent { count + 2 } else { exponent + 1 }
-  }
+// As in 0.00123.
+inline fn Significant.write_below_one(self, edit out: [u8]) -> Length {
+  out.store_le64(0, zeros)
+  out[1 - @exponent] = @first
+  out[2 - @exponent..][..16].copy_from(@others)
+  2 - @exponent + @count
+}
 
-  size = if count > 0 { count + 2 } else { 1 }
-  suffix = suffixes[-exponent]
+// As in 1.23, which the other two layouts start from.
+inline fn Significant.write_mantissa(self, edit out: [u8]) {
+  (out[0], out[1]) = (@first, '.')
+  out[2..18].copy_from(@others)
+}
+
+// Turns a mantissa into a numeral like 12.3, or like 1200, which has no point.
+inline fn Significant.move_point(self, edit out: [u8]) -> Length {
+  for k in 1..=@exponent { (out[k], out[k + 1]) = (@others[k - 1], '.') }
+  if @count > @exponent { @count + 2 } else { @exponent + 1 }
+}
+
+// Turns a mantissa into a numeral like 1.23e-7, or like 1e-7, which has no point.
+inline fn Significant.add_exponent(self, edit out: [u8]) -> Length {
+  size = if @count > 0 { @count + 2 } else { 1 }
+  suffix = suffixes[-@exponent]
   out.store_le64(size, suffix)
   size + suffix.bit_width().ceil_div(8)
 }
