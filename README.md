@@ -1,50 +1,32 @@
 # leaky
 
-Evaluates the Hantush leaky well function
+`leaky` is a command-line program for hydrogeologists who interpret pumping tests in leaky aquifers.
+Such a test is read by matching its drawdowns to the Hantush leaky well function, W(u, r/B). That
+takes W at thousands of points, and one that's silently wrong can ruin the match. `leaky` works out W
+quickly, to a relative error of 1e-12. It can also do the matching, and find the aquifer's properties
+from your readings.
 
-    W(u, r/B) = integral from u to infinity of exp(-y - (r/B)^2 / 4y) / y dy
+Its bookkeeping is proved, such as that no point is lost or moved. That W is accurate, and that a fit
+is the best one, are only tested. [How far to trust it](#how-far-to-trust-it) has the details.
 
-to a **relative error of 1e-12**, for 0 < u < 512 and 0 ≤ r/B < 512. Any other point is refused.
-The error is measured at the doubles nearest to the numbers that you give. That only matters for a u
-below 1e-314, where a double has few digits. It also [fits an aquifer](#fitting-a-pumping-test) to a
-pumping test.
+## Getting started
+Build the program in this folder:
 
-Each point is placed on a grid of cells that span a factor of 2, and its cell chooses the branch:
+    stet build -o tmp/leaky
 
-| Branch | Where | Method |
-|-|-|-|
-| series | u < 2 and r/B < 2 | A convergent series of exponential integrals |
-| asymptotic | u ≥ 32 or r/B ≥ 16 | An expansion that also holds near u = r/2B |
-| quadrature | In between | A Gauss-Legendre rule of 20 nodes |
-
-## Running it
-Build it with `stet build -o tmp/leaky`.
-
-    tmp/leaky                # the branch map, the worst error along each seam, and the times
-    tmp/leaky map            # just one of those: map, seams or time
-    tmp/leaky at 0.01 0.1    # W at one point: 3.815016520680862
+To get W at many points, give it a *sweep*, which is a list with u and r/B on each line:
 
     printf '4 0.1\n0.4 0.1\n0.04 0.1\n' > tmp/well.txt
-    tmp/leaky sweep tmp/well.txt      # a line "u r/B W" for each observation
-    tmp/leaky batches tmp/well.txt    # "1 1 quadrature" and "2 3 series"
+    tmp/leaky sweep tmp/well.txt
 
-A sweep comes from a file or standard input. Each line has u and r/B, parted by spaces, tabs or a
-comma. Blank lines are skipped, and `#` starts a comment. Lines end in LF or CR LF, and a sweep whose
-lines end in CR alone is refused.
+It prints each point again, followed by its W:
 
-The exit code is 1 if a seam's error is above the stated one, and 2 if the input is bad, or can't be
-read, or the output can't be written. It's 3 if an aquifer is not determined. But if their reader
-leaves early, as `head` does, `sweep`, `batches` and `fit` end quietly with 141. So does `--help`,
-which gives 101 if its output is lost otherwise.
+    4 0.1 0.003777354055797786
+    0.4 0.1 0.6999515863140723
+    0.04 0.1 2.6288098069205375
 
-## Fitting a pumping test
-`fit Q [FILE] [--curve] [--depths]` finds the transmissivity T, the storativity S and the leakage
-factor B, with no starting guess. Q is the constant pumping rate, and any consistent units will do.
-Each line is a reading: the distance r (above 0), the time t since pumping began (at least 0) and the
-drawdown s. Wells may be mixed. The lines are written as a sweep's are, and one may mix commas and
-spaces. The first is skipped as a header if it holds no digit. A line is bad if it may have a decimal
-comma: comment aside, it has just one comma, and would be two numbers if that were a point. So
-`20 5,081` and `20,1 0.769` are bad, while `20 5, 81`, `20,5,81` and `20 0.1,5.069` are good.
+To fit an aquifer to a pumping test, give it the pumping rate and your readings. Each has an
+observation well's distance, the time since pumping began, and the drawdown:
 
     cat > tmp/test.csv <<END
     r (m),t (d),s (m)
@@ -58,8 +40,9 @@ comma: comment aside, it has just one comma, and would be two numbers if that we
     END
     tmp/leaky fit 500 tmp/test.csv
 
-For 500 m³ a day, that prints T in m² a day, S, and B in meters, each with its standard error. Then
-come the aquitard's resistance c = B²/T in days, and the root mean square of the differences:
+For 500 m³ a day, that prints the transmissivity T in m² a day, the storativity S, and the leakage
+factor B in meters, each with its standard error. Then come the aquitard's resistance c = B²/T in days,
+and the root mean square of the differences between the readings and the fit:
 
     readings 7
     T 2.490e2 1.708e0
@@ -68,8 +51,63 @@ come the aquitard's resistance c = B²/T in days, and the root mean square of th
     c 1.555e2
     rms 2.379e-3
 
-With `--curve` it prints instead a line for each reading, in the order given: r, t, s, the fitted
-drawdown, and s minus that.
+Read the warnings under [Fitting a pumping test](#fitting-a-pumping-test) before you rely on a fit.
+
+## Commands
+| Command | What it prints |
+|-|-|
+| `at U R_OVER_B` | It prints W at one point. `at 0.01 0.1` gives 3.815016520680862. |
+| `sweep [FILE]` | It prints a line "u r/B W" for each observation of a sweep. |
+| `batches [FILE]` | It prints each run of a sweep's observations that share a branch. The sweep above gives "1 1 quadrature" and "2 3 series". |
+| `fit Q [FILE]` | It prints the aquifer that fits a pumping test best. |
+| `map` | It prints a map of the branches. |
+| `seams` | It prints the worst error along each seam between two branches. |
+| `time` | It prints the time per call of each branch, and of them all combined. |
+| `report`, or none | It prints the map, the seams and the times. |
+
+Input comes from a file or from standard input. The numbers on a line are parted by spaces, tabs or a
+comma. Blank lines are skipped, and `#` starts a comment. Lines end in LF or CR LF, and input whose
+lines end in CR alone is refused.
+
+**A file that's cut short inside its last number is taken as whole.** If `7.062` has become `7.0`, it's
+read as 7.0, with no warning.
+
+The exit code is 1 if a seam's error is above the stated one, and 2 if the input is bad, or can't be
+read, or the output can't be written. It's 3 if an aquifer is not determined. But if their reader
+leaves early, as `head` does, `sweep`, `batches` and `fit` end quietly with 141. So does `--help`,
+which gives 101 if its output is lost otherwise.
+
+## The well function
+The function is defined as
+
+    W(u, r/B) = integral from u to infinity of exp(-y - (r/B)^2 / 4y) / y dy
+
+and is evaluated to a **relative error of 1e-12**, for 0 < u < 512 and 0 ≤ r/B < 512. Any other point
+is refused. The error is measured at the doubles nearest to the numbers that you give. That only
+matters for a u below 1e-314, where a double has few digits.
+
+Each point is placed on a grid of cells that span a factor of 2, and its cell chooses one of three
+methods, which are called *branches*. A *seam* is a border between two of them, and a point on a seam
+belongs to the cell above it.
+
+| Branch | Where | Method |
+|-|-|-|
+| series | u < 2 and r/B < 2 | A convergent series of exponential integrals |
+| asymptotic | u ≥ 32 or r/B ≥ 16 | An expansion that also holds near u = r/2B |
+| quadrature | In between | A Gauss-Legendre rule of 20 nodes |
+
+## Fitting a pumping test
+`fit Q [FILE] [--curve] [--depths]` finds T, S and B with no starting guess. Q is the constant pumping
+rate, and any consistent units will do. Each line is a reading: the distance r (above 0), the time t
+since pumping began (at least 0) and the drawdown s. Wells may be mixed.
+
+A line may mix commas and spaces, and the first is skipped as a header if it holds no digit. A line is
+bad if it may have a decimal comma: comment aside, it has just one comma, and would be two numbers if
+that were a point. So `20 5,081` and `20,1 0.769` are bad, while `20 5, 81`, `20,5,81` and
+`20 0.1,5.069` are good.
+
+With `--curve`, it prints a line for each reading in place of the six lines above. They come in the
+order given, and each has r, t, s, the fitted drawdown, and s minus that.
 
 **The standard errors suppose that the readings scatter independently, and that the model is right.**
 A logger's drift, a tide or a nearby boundary makes the real errors larger, and often far larger. So
@@ -79,6 +117,7 @@ look for a pattern in the last column of `--curve`.
 steps of the gauge.** More readings only shrink the standard errors. An aquifer with T = 250, logged
 100,000 times to the millimeter while its drawdown rose to 5 mm, gave T = 104.3 ± 2.1.
 
+### How the fit is chosen
 The fit has the least sum of squared differences from Q/(4πT) × W(u, r/B), where u = r²S/(4Tt). That
 drawdown counts as 0 if t is 0, or if u or r/B is 512 or more. A fit's variance is its sum over (the
 number of readings minus the number of values fitted), but at least the square of a millionth of the
@@ -137,6 +176,9 @@ or has two that differ, nothing is printed, a line is named, and the exit code i
 **An error in a resting depth shifts all of that well's drawdowns, which the standard errors don't
 allow for.**
 
+**Two wells at one distance are taken as one.** With `--depths`, that's only noticed if their resting
+depths are both given, and differ. If only one is given, both wells' drawdowns are measured from it.
+
 ## Speed
 A sweep is cut into pieces, which are parsed, evaluated and printed on all cores, in vector
 registers. It's quickest with each well's readings together and in order of time. On four cores of a
@@ -151,22 +193,25 @@ recent Xeon, 10 million such lines (400 MB) take:
 Nothing is printed until every line has been checked. So a large file is read twice, and the
 observations from a pipe are held in memory. `STET_CORES` limits the number of cores.
 
-A fit of a logger's 100,000 readings usually takes under a second on the same machine.
+A fit of a logger's 100,000 readings usually takes under a second on the same machine, and five seconds
+at most. **That limit doesn't cover readings whose r and t are spread over hundreds of powers of
+ten.** Over 600 powers of ten, even 300 readings take about a minute.
 
 ## How far to trust it
 The proofs are of the bookkeeping: which branch a point gets, and that nothing is lost or moved.
 **That W is accurate, and that a fit is the best one, are only tested.** Each proof covers one stage.
 The lines that hand a stage's result to the next, and the text that's printed, are only tested too.
 
-**Proved of points and batches:**
+### What is proved
+These are proved of points and batches:
 - A point is accepted, unchanged, exactly when it's in the domain above.
 - Every cell has exactly one branch, and every point gets the branch that the table above gives it.
 - Each batch lies within one branch, and together the batches cover every observation exactly once,
   in its original order. `batches` splits the whole sweep, and `sweep` splits each piece of it.
 - In a sweep, each observation gets, in its own place, bit for bit the value that it has by itself.
 
-**Proved of reading a sweep,** provided that the input doesn't change meanwhile. None of this covers
-`fit`, which has its own reader.
+These are proved of reading a sweep, provided that the input doesn't change meanwhile. None of them
+covers `fit`, which has its own reader.
 - The input is cut into pieces of whole lines. Nothing is repeated, and only a byte-order mark is
   left out.
 - `sweep` prints nothing until every piece has been read and has passed its check.
@@ -183,7 +228,7 @@ The lines that hand a stage's result to the next, and the text that's printed, a
 - Each point has its own line's r/B. But the proofs use the parser's own code to pick out r/B and to
   spot a stray CR, so that code, and with it what counts as a good line, is only tested.
 
-**Proved of a fit,** once its lines have been read:
+These are proved of a fit, once its lines have been read:
 - With `--depths`, each reading keeps its place, its r and its t, and its drawdown is its depth minus
   its own well's resting depth, wherever that's given. If a well has none, the first line of such a
   well is named. The only other sheets that this step refuses have two resting depths that differ
@@ -197,38 +242,54 @@ The lines that hand a stage's result to the next, and the text that's printed, a
   aquifer, the two ways agree bit for bit, and both use the function that `at` calls. Working out u and
   r/B for it, and turning W into a drawdown, are only tested.
 
-**Only tested:**
-- The error bound. It's compared with the reference at every cell's corners, at points inside the
-  cells, and for both branches on both sides of every seam. The worst error seen, in these tests
-  and at two million random points, is 9e-14. The built program's sweeps are also compared with 277
-  values from mpmath.
-- The reference itself, a double-double integration that agrees with mpmath to 24 digits at 18
+### What is only tested
+- The error bound is tested against a slow reference at every cell's corners, at points inside the
+  cells, and for both branches on both sides of every seam. The built program's sweeps are also
+  compared with 277 values from mpmath. The worst error seen, in these tests and at over two million
+  other points, is 1.04e-13, near u = 255 and r/B = 512.
+- The reference itself is a double-double integration, which agrees with mpmath to 24 digits at 18
   points.
 - At r/B = 0, W is the Theis well function to the same relative error, in every power of 2 of u.
 - Taking the steady value at late times changes no bit of W, and nor does dropping the series' last
   terms. Both are tried at their thresholds, the first in each branch and across its range of r/B.
 - The forms that a line may take, the reading and spelling of numbers, and the numbering of lines
-  from piece to piece. They're compared with plain versions that use the library's conversions, on
-  real, generated and damaged input. Generated sweeps with mixed line ends are also compared with
+  from piece to piece are compared with plain versions that use the library's conversions. That's done
+  on real, generated and damaged input. Generated sweeps with mixed line ends are also compared with
   the points that they were written from.
-- Finding and measuring the seams, printing the reports, and the exit codes. For code 1, the program
-  is run with a branch that's spoiled on one seam.
-- That a fit is the best of its kind. The search scans a grid of S/T and B, and descends from every
-  dip in it. With over 256 readings it scans their means in bins, which are narrowest where a steep
-  curve could single out a spike, and finishes on all of them. It also tries the curves that are cut
-  off at 512 between two readings. Exact readings from generated aquifers have to give them back or be
-  refused, and no aquifer on a plain grid may fit scattered ones better. Nor may one whose drawdown
-  arrives at the last moment fit a generated log with a spike better.
-- The rest of a fit: reading and numbering its lines, refusing decimal commas, the choice of its kind,
-  its standard errors, its being the same in other units, the lines of `--curve` and their order, and
-  the time for 100,000 readings.
-- That good readings get a fit at all. No proof rules out a needless "not determined".
-- That the height of a well's mark leaves a fit from depths as it was, rounding aside.
+- Tests cover finding and measuring the seams, printing the reports, and the exit codes. For code 1,
+  the program is run with a branch that's spoiled on one seam.
+- It's only tested that a fit is the best of its kind. The search scans a grid of S/T and B, and
+  descends from every dip in it. With over 256 readings it scans their means in bins, which are
+  narrowest where a steep curve could single out a spike, and finishes on all of them. It also tries
+  the curves that are cut off at 512 between two readings. Exact readings from generated aquifers have
+  to give them back or be refused, and no aquifer on a plain grid may fit scattered ones better. Nor
+  may one whose drawdown arrives at the last moment fit a generated log with a spike better.
+- Tests cover the rest of a fit: reading and numbering its lines, refusing decimal commas, the choice
+  of its kind, its standard errors, its being the same in other units, the lines of `--curve` and their
+  order, and the time for 100,000 readings.
+- It's only tested that good readings get a fit at all. No proof rules out a needless "not determined".
+- The height of a well's mark leaves a fit from depths as it was, rounding aside.
 
-**Checked at run time:** `seams` and the whole report measure the seams again on your machine. The
-second reading of a file is compared with the first, by a CRC-64 of each piece. Every fit is checked
-before it's printed, and is refused unless it has at least 4 readings, no standard error above its
-value, and a sum that's level where the search ended.
+### What is checked as it runs
+`seams` and the whole report measure the seams again on your machine. The second reading of a file is
+compared with the first, by a CRC-64 of each piece. Every fit is checked before it's printed, and is
+refused unless it has at least 4 readings, no standard error above its value, and a sum that's level
+where the search ended.
 
-A change to a branch's arithmetic has to be made in its scalar version too, in src/well_function/scalar/, which
-the proof of the values compares it with.
+## Changing the program
+src/main.stet is the command line, and src/bad_line.stet says why a line of input is refused. Each
+folder serves one job:
+
+| Folder | Its job | Where to start |
+|-|-|-|
+| src/well_function/ | It evaluates W, at one point or in batches. | well.stet |
+| src/sweep/ | It reads a sweep and prints its values. | pipeline.stet |
+| src/fit/ | It reads a pumping test and fits an aquifer to it. | fit.stet |
+| src/report/ | It draws the map, measures the seams and times the branches. | seams.stet |
+
+Tests lie beside the code that they test. Those whose names end in command.tests run whole commands, as
+src/main.tests does, and the scripts in test/ run the built program. A change has to pass
+`stet prove --thorough` and `stet test --thorough --scripts`, and to keep the rules in NOTES.md.
+
+A change to a branch's arithmetic has to be made in its scalar version too, in
+src/well_function/scalar/, which the proof of the values compares it with.
