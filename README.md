@@ -6,8 +6,9 @@ takes W at thousands of points, and one that's silently wrong can ruin the match
 quickly, to a relative error of 1e-12. It can also do the matching, and find the aquifer's properties
 from your readings.
 
-Its bookkeeping is proved, such as that no point is lost or moved. That W is accurate, and that a fit
-is the best one, are only tested. [How far to trust it](#how-far-to-trust-it) has the details.
+Much of its bookkeeping is proved, such as that each point is given exactly one method, and that the
+order of the drawdowns never changes a fit. That W is accurate, and that a fit is the best one, are only
+tested. [How far to trust it](#how-far-to-trust-it) has the details.
 
 ## Getting started
 Build the program in this folder:
@@ -56,7 +57,7 @@ Read the warnings under [Fitting a pumping test](#fitting-a-pumping-test) before
 ## Commands
 | Command | What it prints |
 |-|-|
-| `at U R_OVER_B` | It prints W at one point. `at 0.01 0.1` gives 3.815016520680862. |
+| `at U R-OVER-B` | It prints W at one point. `at 0.01 0.1` gives 3.815016520680862. |
 | `sweep [FILE]` | It prints a line "u r/B W" for each observation of a sweep. |
 | `batches [FILE]` | It prints each run of a sweep's observations that share a branch. The sweep above gives "1 1 quadrature" and "2 3 series". |
 | `fit Q [FILE]` | It prints the aquifer that fits a pumping test best. |
